@@ -1,0 +1,120 @@
+// These tests run the real main on a simulated network, disk and clock.
+import tasks
+import server/scenarios { checkpoint, close, power_loss, send_sigterm, start, write_bytes }
+
+with scenarios
+
+fn with_server(scenario: fn()) {
+  scenarios.run(
+    main,
+    settings: ["--listen", "127.0.0.1:8090", "TOKENS=ann:{token("ann")},bob:{token("bob")}"],
+    scenario,
+  )
+}
+
+fn token(researcher: Str) -> Text { "{researcher}-0123456789abcdef" }
+
+// Sends a request on the named connection, which stays open, and returns the reply's lines.
+fn send(connection: Str, request: Str) -> List<Text> {
+  write_bytes(connection, "{request}\n", 10s).bytes().utf8_lossy().lines().map(line => Text(line))
+}
+
+// Opens a connection for a researcher. Its name is theirs, with a suffix if they have several.
+fn sign_in(connection: Str) {
+  expect send(connection, "AUTH {token(connection.cut('-').0)}") == ["OK"]
+}
+
+// Sends a request with rows after it.
+fn send_rows(connection: Str, request: Str, rows: [Str]) -> List<Text> {
+  send(connection, "{request}\n{rows.join("\n")}\nEND")
+}
+
+fn load(connection: Str, name_and_genome: Str, rows: [Str]) {
+  expect send_rows(connection, "LOAD {name_and_genome}", rows) == ["OK {rows.size}"]
+}
+
+// Sends a request after which the server has to hang up, and returns all that it replied.
+fn last_words(connection: Str, request: Str) -> Text {
+  reply = write_bytes(connection, "{request}\n", 10s)
+  expect reply.is_closed()
+  reply.bytes().utf8_lossy()
+}
+
+const name_taken = "ERR exists that name is taken"
+
+// ## Connections
+
+test "nothing is run for a client without a valid token" {
+  with_server(() => {
+    request = "LOAD t hg38\nchr1 0 5\nEND"
+    expect last_words("first", request) == "ERR auth send AUTH TOKEN first\n"
+    expect last_words("second", "AUTH ann\n{request}") == "ERR auth that token isn't valid\n"
+  })
+}
+
+test "QUIT, an unknown command and an overlong line each end the connection" {
+  with_server(() => {
+    for connection in ["ann-1", "ann-2", "ann-3"] { sign_in(connection) }
+    expect last_words("ann-1", "QUIT\nQUIT") == "OK\n"
+    expect last_words("ann-2", "LAOD t hg38\nQUIT") == "ERR unknown there's no such command\n"
+    expect last_words("ann-3", "x".repeat(4_097)) == "ERR long a line is at most 4096 bytes\n"
+  })
+}
+
+test "a shutdown doesn't wait for an idle client" {
+  with_server(() => {
+    sign_in("ann")
+    since = checkpoint()
+    send_sigterm()
+    expect since.exit_codes() == [0]
+    expect checkpoint().at - since.at < 1000
+  })
+}
+
+// ## Loading
+
+test "a track's name is taken for its owner alone, even after a power failure" {
+  with_server(() => {
+    sign_in("ann")
+    expect send_rows("ann", "LOAD t hg38", ["# peaks", "", "chr1 0 5"]) == ["OK 1"]
+
+    power_loss()
+    start([])
+    for connection in ["ann-again", "bob"] { sign_in(connection) }
+    expect send_rows("ann-again", "LOAD t hg38", []) == [name_taken]
+    load("bob", "t hg19", [])
+  })
+}
+
+test "a load that's refused saves nothing, and none of its rows is run as a command" {
+  with_server(() => {
+    sign_in("ann")
+    expect send_rows("ann", "LOAD t hg38", ["chr1 0 5", "# peaks", "chr1 9 9", "QUIT"])
+      == ["ERR row line 3: the end has to be after the start"]
+    expect send_rows("ann", "LOAD t", ["QUIT"]) == ["ERR usage LOAD NAME GENOME"]
+    expect send_rows("ann", "LOAD bob/t hg38", ["QUIT"])
+      == ["ERR name a name is 1 to 64 letters, digits, dots, dashes and underscores"]
+    load("ann", "t hg38", [])
+  })
+}
+
+test "a load that's cut off saves nothing" {
+  with_server(() => {
+    for connection in ["ann-1", "ann-2"] { sign_in(connection) }
+    expect send("ann-1", "LOAD t hg38\nchr1 0 5") == []
+    close("ann-1")
+    load("ann-2", "t hg38", [])
+  })
+}
+
+test "when two connections load the same name at once, one of them gets it" {
+  with_server(() => {
+    connections = ["ann-1", "ann-2"]
+    for connection in connections { sign_in(connection) }
+    replies = simulate(only: [], () => {
+      tasks.map(connections, connection => send_rows(connection, "LOAD t hg38", ["chr1 0 5"]))
+    })
+
+    expect replies.sorted() == [[name_taken], ["OK 1"]]
+  })
+}

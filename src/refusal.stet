@@ -1,0 +1,35 @@
+// Why a request was refused. A refused request changes nothing.
+
+pub type Refusal =
+  | unknown_command
+  | not_signed_in
+  | bad_token
+  | usage(expected: Text)
+  | bad_name
+  | bad_row(line_number: Int, problem: RowProblem)
+  | too_large(max_rows: Int)
+  | exists
+  | busy
+
+pub table RowProblem | message: Str {
+  feature_fields     | "expected CHROMOSOME START END [NAME [STRAND]]"
+  label              | "a chromosome or a feature's name is 1 to 100 printable ASCII characters"
+  position           | "a position is a whole number from 0 to 1000000000000"
+  empty              | "the end has to be after the start"
+  strand             | "a strand is +, - or ."
+}
+
+// A code for programs to read, and then an explanation for people.
+pub fn Refusal.describe(self) -> Text {
+  match self {
+    :unknown_command => "unknown there's no such command"
+    :not_signed_in => "auth send AUTH TOKEN first"
+    :bad_token => "auth that token isn't valid"
+    :usage(expected) => "usage {expected}"
+    :bad_name => "name a name is 1 to 64 letters, digits, dots, dashes and underscores"
+    :bad_row(line_number, problem) => "row line {line_number}: {problem.message}"
+    :too_large(max_rows) => "large that's more than {max_rows} rows"
+    :exists => "exists that name is taken"
+    :busy => "busy try again later"
+  }
+}

@@ -1,0 +1,44 @@
+// Reads the rows that clients load.
+import ./names { Label }
+import ./refusal { RowProblem }
+import ./span { Position, Span }
+import ./track { Feature, Strand }
+
+pub fn parse_feature(line: [u8]) -> Feature {
+  match line.words().list() {
+    [chromosome, start, end] => feature(chromosome, start, end, ".", ".")
+    [chromosome, start, end, name] => feature(chromosome, start, end, name, ".")
+    [chromosome, start, end, name, strand] => feature(chromosome, start, end, name, strand)
+    else => fail RowProblem.feature_fields
+  }
+}
+
+fn feature(chromosome: [u8], start: [u8], end: [u8], name: [u8], strand: [u8]) -> Feature {
+  Feature {
+    chromosome: parse_label(chromosome),
+    span: parse_span(start, end),
+    name: parse_label(name),
+    strand: parse_strand(strand),
+  }
+}
+
+fn parse_label(word: [u8]) -> Label {
+  text = word.utf8() else fail RowProblem.label
+  Label.of(text) else fail RowProblem.label
+}
+
+fn parse_position(word: [u8]) -> Position {
+  number = word.parse_digits(10) else fail RowProblem.position
+  Position.of(number) else fail RowProblem.position
+}
+
+fn parse_span(start_word: [u8], end_word: [u8]) -> Span {
+  start = parse_position(start_word)
+  end = parse_position(end_word)
+  if end <= start { fail RowProblem.empty }
+  Span { start, end }
+}
+
+fn parse_strand(word: [u8]) -> Strand {
+  Strand.all.first_where(strand => strand.symbol.bytes == word) else fail RowProblem.strand
+}

@@ -1,0 +1,24 @@
+test "a feature's name and strand are optional, and tabs separate fields as spaces do" {
+  gene = Feature { chromosome: "chr1", span: Span { start: 0, end: 5 }, name: "g", strand: :minus }
+  expect parse_feature("chr1\t0  5 g\t-") == gene
+  expect parse_feature("chr1 0 5 g") == Feature { ..gene, strand: :unstranded }
+  expect parse_feature("chr1 0 5") == Feature { ..gene, name: ".", strand: :unstranded }
+}
+
+test "a malformed feature is refused with its reason" {
+  expect parse_feature("chr1 5") fails :feature_fields
+  expect parse_feature("chr1 0 5 g 900 +") fails :feature_fields
+  expect parse_feature("chr1 0 5 g 900") fails :strand
+  expect parse_feature("chr1 5 5") fails :empty
+  expect parse_feature("chr1 6 5") fails :empty
+  expect parse_feature(
+    "chr1 0 {each("-1", "1e3", "1000000000001", "9".repeat(30))}"
+  ) fails :position
+  expect parse_feature("chr1 0 5 {each("gène", "g".repeat(101))}") fails :label
+}
+
+expect parse_feature("chr1 0 1000000000000").span.end == 1_000_000_000_000
+
+test "no line makes the parser panic" (line: List<u8>) {
+  _ = parse_feature(line) catch _ {}
+}
