@@ -8,6 +8,7 @@ import tasks
 import server/config
 import server/listener
 import server/saved_state
+import ./saving
 import ./state { database }
 import ./talk
 
@@ -15,9 +16,6 @@ data Options is cli.Cli {
   listen: net.Address,  // where clients connect
   data: cli.File?,      // the folder that holds the tracks (data by default)
 }
-
-// One change saves a whole track, so this is more than the largest one takes.
-const max_change_bytes = 512 << 20
 
 fn run_listener(address: net.Address, tokens: config.Tokens) {
   has_listened = listener.serve(
@@ -38,7 +36,8 @@ fn main() {
   options = cli.read<Options>("intervals")
   tokens = config.tokens_from_env("TOKENS")
   data: Path = options.data?.path() else "data"
-  with saved_state.Store = database.open_in(data, saved_state.Options { max_change_bytes }) {
+  with saved_state.Store = database.open_in(data, saved_state.Options {}) {
+    saving.discard_leftovers()
     database.upkeep().run(() => run_listener(options.listen, tokens))
   }
 }

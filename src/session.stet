@@ -1,17 +1,16 @@
 // Carries out the commands of a researcher who has signed in.
 import cores
 import server/listener
-import server/rules
 import ./names { Name }
 import ./protocol { Command }
 import ./researcher { Researcher }
 import ./rows
-import ./state { database, Dataset }
+import ./saving
 import ./track { Track }
 import ./upload
 
 // The most features in one track.
-const max_rows = 1_000_000
+const max_rows = 2_000_000
 
 pub type Session { researcher: Researcher }
 
@@ -26,15 +25,12 @@ pub fn Session.run(edit self, edit connection: listener.Connection, command: Com
 }
 
 fn Session.load(self, edit connection: listener.Connection, name: Name, genome: Name) -> Text {
-  features = upload.read_rows(edit connection, max_rows, line => rows.parse_feature(line))
-  track =
-    cores.compute(() => Frozen.of(Track(genome, features))) else fail listener.EndReason.aborted
+  size = saving.in_turn(@researcher, () => {
+    features = upload.read_rows(edit connection, max_rows, line => rows.parse_feature(line))
+    track = cores.compute(() => Track(genome, features)) else fail listener.EndReason.aborted
+    saving.save(@researcher, name, :track(track))
+    track.features.size()
+  }) else upload.refuse(edit connection, :busy)
 
-  @keep(name, :track(track))
-  "OK {track.features.size}"
-}
-
-// Returns once the dataset is on disk.
-fn Session.keep(self, name: Name, dataset: Dataset) {
-  database.change(rules.no_caller(), (state, _) => state.add_private(@researcher, name, dataset))
+  "OK {size}"
 }

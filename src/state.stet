@@ -1,17 +1,24 @@
 // The saved data. Its tables are private, so these methods decide who may see and change what.
 import server/saved_state
 import server/store
+import ./dataset { Kind, Page }
 import ./names { Name }
 import ./refusal { Refusal }
 import ./researcher { Researcher }
-import ./track { Track }
 
-// A track or an alignment can be hundreds of megabytes, so whoever holds one shares it.
-pub type Dataset = track(Frozen<Track>)
+// Identifies the pages of one dataset. Clients never see it.
+pub type ContentsId = Int
+
+pub data Entry { kind: Kind, size: Int, contents: ContentsId }
+
+// A dataset whose pages are still being saved.
+data Draft { name: Name, entry: Entry }
 
 pub type State {
-  // The key is the owner's name, and then the dataset's.
-  private: store.Table<(Text, Name), Dataset> = store.Table(),
+  private: store.Table<(Text, Name), Entry> = store.Table(),    // by owner and name
+  drafts: store.Table<Text, Draft> = store.Table(),             // by owner
+  pages: store.Table<(ContentsId, Int), Page> = store.Table(),  // by contents and page number
+  last_contents: ContentsId = 0,
 }
 
 pub State is store.Tables
@@ -22,7 +29,54 @@ pub State is saved_state.Stored {
 
 pub const database = saved_state.Database<State>.new()
 
-pub fn State.add_private(edit self, owner: Researcher, name: Name, dataset: Dataset) {
+// ## Drafts
+
+// Replaces any draft that the owner already has.
+pub fn State.begin_draft(
+  edit self,
+  owner: Researcher,
+  name: Name,
+  kind: Kind,
+  size: Int,
+) -> ContentsId {
   if @private.has((owner.name, name)) { fail Refusal.exists }
-  @private.insert((owner.name, name), dataset)
+  @discard_draft(owner)
+  @last_contents += 1
+  @drafts.insert(owner.name, Draft { name, entry: Entry { kind, size, contents: @last_contents } })
+  @last_contents
+}
+
+pub fn State.extend_draft(edit self, owner: Researcher, contents: ContentsId, pages: [Page]) {
+  _ = @draft(owner, contents)
+  for page in pages {
+    @pages.insert((contents, @pages.count_under(contents)), page)
+  }
+}
+
+pub fn State.finish_draft(edit self, owner: Researcher, contents: ContentsId) {
+  draft = @draft(owner, contents)
+  @drafts.remove(owner.name)
+  @private.insert((owner.name, draft.name), draft.entry)
+}
+
+fn State.draft(self, owner: Researcher, contents: ContentsId) -> Draft {
+  if @drafts.get(owner.name) is some(draft) and draft.entry.contents == contents { return draft }
+  panic("a researcher's saves take turns, so nothing replaces a draft that's in use")
+}
+
+pub fn State.has_drafts(self) -> Bool { @drafts.size() > 0 }
+
+pub fn State.discard_draft(edit self, owner: Researcher) {
+  draft = @drafts.get(owner.name) else return
+  @drafts.remove(owner.name)
+  @remove_pages(draft.entry.contents)
+}
+
+pub fn State.discard_all_drafts(edit self) {
+  for draft in @drafts.all().values() { @remove_pages(draft.entry.contents) }
+  @drafts.clear()
+}
+
+fn State.remove_pages(edit self, contents: ContentsId) {
+  for key in @pages.all().under(contents).keys() { @pages.remove(key) }
 }

@@ -1,6 +1,6 @@
 // A track is a set of features on one version of a genome. It never changes once it's made.
-import server/store
 import ./names { Label, Name }
+import ./paged { Paged }
 import ./span { Span }
 
 // The direction in which a feature is read.
@@ -13,11 +13,9 @@ pub table Strand | symbol: Str {
 pub data Feature { chromosome: Label, span: Span, name: Label, strand: Strand }
 
 // The features are in order of chromosome, start and end. Ties stay in the order they were given.
-pub type Track { pub readonly genome: Name, pub readonly features: List<Feature> }
-
-pub Track is store.Row
+pub type Track { pub readonly genome: Name, pub readonly features: Paged<Feature> }
 
 pub fn Track.new(genome: Name, take features: List<Feature>) -> Track {
   features.sort_by(feature => (feature.chromosome[..], feature.span.start, feature.span.end))
-  Track { genome, features }
+  Track { genome, features: Paged(features) }
 }

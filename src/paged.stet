@@ -1,0 +1,18 @@
+// A long list that never changes. It's kept in pages, because the store needs small rows, and its
+// pages are shared, so that a copy is cheap.
+
+const page_size = 1_024
+
+// Every page but the last is full.
+pub type Paged<T: Copy + Owned> { pub readonly pages: List<Frozen<List<T>>> }
+
+pub fn Paged.new<T: Copy + Owned>(items: [T]) -> Paged<T> {
+  Paged { pages: items.chunks(page_size).map(page => Frozen.of(copy page)) }
+}
+
+pub fn Paged.size(self) -> Int {
+  last = @pages.last() else return 0
+  (@pages.size - 1) * page_size + last.value.size
+}
+
+pub fn Paged.at(self, index: Int) -> read T { @pages[index / page_size].value[index % page_size] }
