@@ -9,6 +9,12 @@ pub type Kind = track(genome: Name)
 
 pub type Page = features(Frozen<List<Feature>>)
 
+pub fn Kind.describe(self) -> Text {
+  match self {
+    :track(genome) => "track {genome}"
+  }
+}
+
 pub fn Dataset.kind(self) -> Kind {
   match self {
     :track(track) => :track(track.genome)

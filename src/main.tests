@@ -118,3 +118,21 @@ test "when two connections load the same name at once, one of them gets it" {
     expect replies.sorted() == [[name_taken], ["OK 1"]]
   })
 }
+
+// ## Listing and dropping
+
+test "a researcher lists and drops only their own tracks" {
+  with_server(() => {
+    for connection in ["ann", "bob"] { sign_in(connection) }
+    load("ann", "peaks hg38", ["chr1 0 5", "chr2 0 5"])
+    load("ann", "genes hg19", ["chr1 0 5"])
+
+    expect send("bob", "LIST") == ["OK 0"]
+    expect send("bob", "DROP peaks") == ["ERR missing there's nothing named peaks"]
+    expect send("ann", "LIST") == ["ROW genes track hg19 1", "ROW peaks track hg38 2", "OK 2"]
+
+    expect send("ann", "DROP peaks") == ["OK"]
+    expect send("ann", "LIST") == ["ROW genes track hg19 1", "OK 1"]
+    load("ann", "peaks hg19", [])
+  })
+}

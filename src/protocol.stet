@@ -2,10 +2,12 @@
 import ./names { Name }
 import ./refusal { Refusal }
 
-pub type Command = load(name: Name, genome: Name) | quit
+pub type Command = load(name: Name, genome: Name) | list | drop(Name) | quit
 
 table Verb | word: Str | arguments: Str | has_rows: Bool {
   load     | "LOAD"    | "NAME GENOME"  | true
+  list     | "LIST"    | ""             | false
+  drop     | "DROP"    | "NAME"         | false
   quit     | "QUIT"    | ""             | false
 }
 
@@ -20,6 +22,8 @@ pub fn parse(line: Str) -> Command {
   words = line.words().list()
   match (verb, words[1..]) {
     (:load, [name, genome]) => :load(parse_name(name), parse_name(genome))
+    (:list, []) => :list
+    (:drop, [name]) => :drop(parse_name(name))
     (:quit, []) => :quit
     else => fail Refusal.usage("{verb.word} {verb.arguments}".trim_end())
   }

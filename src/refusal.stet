@@ -9,6 +9,8 @@ pub type Refusal =
   | bad_row(line_number: Int, problem: RowProblem)
   | too_large(max_rows: Int)
   | exists
+  | missing(name: Text)
+  | over_quota(max: Int, unit: Text)
   | busy
 
 pub table RowProblem | message: Str {
@@ -30,6 +32,8 @@ pub fn Refusal.describe(self) -> Text {
     :bad_row(line_number, problem) => "row line {line_number}: {problem.message}"
     :too_large(max_rows) => "large that's more than {max_rows} rows"
     :exists => "exists that name is taken"
+    :missing(name) => "missing there's nothing named {name}"
+    :over_quota(max, unit) => "quota a researcher may keep {max} {unit}"
     :busy => "busy try again later"
   }
 }

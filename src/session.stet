@@ -1,11 +1,13 @@
 // Carries out the commands of a researcher who has signed in.
 import cores
 import server/listener
+import server/rules
 import ./names { Name }
 import ./protocol { Command }
 import ./researcher { Researcher }
 import ./rows
 import ./saving
+import ./state { database }
 import ./track { Track }
 import ./upload
 
@@ -16,10 +18,15 @@ pub type Session { researcher: Researcher }
 
 pub fn Session.new(researcher: Researcher) -> Session { Session { researcher } }
 
-// Returns the last line of the reply.
+// Sends the reply's rows, if it has any, and returns its last line.
 pub fn Session.run(edit self, edit connection: listener.Connection, command: Command) -> Text {
   match command {
     :load(name, genome) => @load(edit connection, name, genome)
+    :list => @list(edit connection)
+    :drop(name) => {
+      database.change(rules.no_caller(), (state, _) => state.drop_dataset(@researcher, name))
+      "OK"
+    }
     :quit => "OK"
   }
 }
@@ -33,4 +40,14 @@ fn Session.load(self, edit connection: listener.Connection, name: Name, genome: 
   }) else upload.refuse(edit connection, :busy)
 
   "OK {size}"
+}
+
+fn Session.list(self, edit connection: listener.Connection) -> Text {
+  listings = database.state().list(@researcher)
+  lines = listings.map(listing => {
+    "ROW {listing.name} {listing.entry.kind.describe()} {listing.entry.size}\n"
+  })
+
+  connection.send(lines.join(""))
+  "OK {listings.size}"
 }

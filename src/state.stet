@@ -6,6 +6,10 @@ import ./names { Name }
 import ./refusal { Refusal }
 import ./researcher { Researcher }
 
+// What one researcher may keep.
+const max_datasets = 1_000
+const max_total_rows = 20_000_000
+
 // Identifies the pages of one dataset. Clients never see it.
 pub type ContentsId = Int
 
@@ -29,6 +33,33 @@ pub State is saved_state.Stored {
 
 pub const database = saved_state.Database<State>.new()
 
+// ## Finished datasets
+
+pub data Listing { name: Name, entry: Entry }
+
+// All that a researcher can see, in order of name.
+pub fn State.list(self, viewer: Researcher) -> List<Listing> {
+  @private.all().under(viewer.name).map(row => Listing { name: row.key().1, entry: row.value() })
+}
+
+pub fn State.drop_dataset(edit self, owner: Researcher, name: Name) {
+  entry = @private.get((owner.name, name)) else fail Refusal.missing(name)
+  @private.remove((owner.name, name))
+  @remove_pages(entry.contents)
+}
+
+fn State.entries_of(self, owner: Researcher) -> List<Entry> {
+  @private.all().under(owner.name).values()
+}
+
+fn State.check_quota(self, owner: Researcher, new_rows: Int) {
+  entries = @entries_of(owner)
+  if entries.size >= max_datasets { fail Refusal.over_quota(max_datasets, "names") }
+  if entries.sum(entry => entry.size) + new_rows > max_total_rows {
+    fail Refusal.over_quota(max_total_rows, "rows")
+  }
+}
+
 // ## Drafts
 
 // Replaces any draft that the owner already has.
@@ -40,6 +71,7 @@ pub fn State.begin_draft(
   size: Int,
 ) -> ContentsId {
   if @private.has((owner.name, name)) { fail Refusal.exists }
+  @check_quota(owner, size)
   @discard_draft(owner)
   @last_contents += 1
   @drafts.insert(owner.name, Draft { name, entry: Entry { kind, size, contents: @last_contents } })

@@ -24,3 +24,30 @@ test "an abandoned draft takes no name, and its pages are removed" {
   state.discard_all_drafts()
   expect state.pages.size() == 2 and not state.has_drafts()
 }
+
+test "a dropped track's pages are removed, and no others" {
+  var state = State {}
+  ann = researcher.named("ann")
+  for name in ["t", "u"] { state.finish_draft(ann, state.add_draft(ann, name)) }
+  state.drop_dataset(ann, "t")
+  expect state.pages.all().keys() == [(2, 0), (2, 1)]
+}
+
+test "a researcher's quota of rows is their own, and dropping a track frees it" {
+  var state = State {}
+  ann = researcher.named("ann")
+  state.finish_draft(ann, state.begin_draft(ann, "most", :track("hg38"), 19_999_999))
+  expect state.begin_draft(ann, "t", :track("hg38"), 2) fails :over_quota(20_000_000, "rows")
+  state.finish_draft(ann, state.begin_draft(ann, "t", :track("hg38"), 1))
+
+  _ = state.begin_draft(researcher.named("bob"), "t", :track("hg38"), 2)
+  state.drop_dataset(ann, "most")
+  _ = state.begin_draft(ann, "u", :track("hg38"), 2)
+}
+
+test "a researcher may keep a thousand names" {
+  var state = State {}
+  ann = researcher.named("ann")
+  for n in 0..1_000 { state.finish_draft(ann, state.add_draft(ann, "t{n}")) }
+  expect state.add_draft(ann, "extra") fails :over_quota(1_000, "names")
+}
