@@ -32,3 +32,15 @@ pub fn Dataset.pages(self) -> List<Page> {
     :track(track) => track.features.pages.map(page => Page.features(page))
   }
 }
+
+pub fn restore(kind: Kind, pages: [Page]) -> Dataset {
+  match kind {
+    :track(genome) => :track(track.restore(genome, pages.map(page => page.as_features())))
+  }
+}
+
+fn Page.as_features(self) -> Frozen<List<Feature>> {
+  match self {
+    :features(features) => features
+  }
+}

@@ -33,6 +33,20 @@ fn load(connection: Str, name_and_genome: Str, rows: [Str]) {
   expect send_rows(connection, "LOAD {name_and_genome}", rows) == ["OK {rows.size}"]
 }
 
+// Opens a cursor, and returns its number.
+fn open(connection: Str, query: Str) -> Text {
+  [reply] = send(connection, query) else panic("expected one line")
+  reply.strip_prefix("OK ") else panic("the query was refused")
+}
+
+// Runs a query, and returns all of its rows.
+fn result_of(connection: Str, query: Str) -> List<Text> {
+  lines = send(connection, "FETCH {open(connection, query)}")
+  rows = lines.filter_map(line => line.strip_prefix("ROW ").map(row => Text(row)))
+  expect lines[rows.size..] == ["OK {rows.size} done"]
+  rows
+}
+
 // Sends a request after which the server has to hang up, and returns all that it replied.
 fn last_words(connection: Str, request: Str) -> Text {
   reply = write_bytes(connection, "{request}\n", 10s)
@@ -134,5 +148,70 @@ test "a researcher lists and drops only their own tracks" {
     expect send("ann", "DROP peaks") == ["OK"]
     expect send("ann", "LIST") == ["ROW genes track hg19 1", "OK 1"]
     load("ann", "peaks hg19", [])
+  })
+}
+
+// ## Cursors
+
+const no_cursor = "ERR cursor this connection has no such cursor"
+
+test "a cursor gives a track's features in order, as many at a time as are asked for" {
+  with_server(() => {
+    sign_in("ann")
+    load("ann", "t hg38", ["chr2 0 5", "chr1 10 20 z -", "chr1 9 30 b", "chr1 10 20 a +"])
+    expect send("ann", "SCAN t") == ["OK 1"]
+    expect send("ann", "FETCH 1 1") == ["ROW chr1 9 30 b .", "OK 1 more"]
+    expect send("ann", "FETCH 1 0") == ["ERR count a count is a whole number from 1 up"]
+    expect send("ann", "FETCH 1 3")
+      == ["ROW chr1 10 20 z -", "ROW chr1 10 20 a +", "ROW chr2 0 5 . .", "OK 3 done"]
+    expect send("ann", "FETCH 1") == ["OK 0 done"]
+    expect send("ann", "CLOSE 1") == ["OK"]
+    expect send("ann", "FETCH 1") == [no_cursor]
+    expect send("ann", "CLOSE 1") == [no_cursor]
+  })
+}
+
+test "nobody can read another researcher's track or cursor" {
+  with_server(() => {
+    for connection in ["ann", "bob"] { sign_in(connection) }
+    load("ann", "t hg38", ["chr1 0 5"])
+    cursor = open("ann", "SCAN t")
+    expect send("bob", "SCAN t") == ["ERR missing there's nothing named t"]
+    expect send("bob", "FETCH {cursor}") == [no_cursor]
+  })
+}
+
+test "a cursor keeps reading the track that it was opened on, though that's been replaced" {
+  with_server(() => {
+    sign_in("ann")
+    load("ann", "t hg38", ["chr1 0 5 old"])
+    cursor = open("ann", "SCAN t")
+    expect send("ann", "DROP t") == ["OK"]
+    load("ann", "t hg19", ["chr1 0 5 new"])
+    expect send("ann", "FETCH {cursor}") == ["ROW chr1 0 5 old .", "OK 1 done"]
+    expect result_of("ann", "SCAN t") == ["chr1 0 5 new ."]
+  })
+}
+
+test "a connection may have 32 open cursors" {
+  with_server(() => {
+    sign_in("ann")
+    load("ann", "t hg38", [])
+    for _ in 0..32 { _ = open("ann", "SCAN t") }
+    expect send("ann", "SCAN t") == ["ERR cursors a connection may have 32 open cursors"]
+    expect send("ann", "CLOSE 7\nSCAN t") == ["OK", "OK 33"]
+  })
+}
+
+test "a track of several pages reads back whole after a restart" {
+  with_server(() => {
+    rows = List.filled_by(2_500, n => "c {n} {n + 1} . .")
+    sign_in("ann")
+    load("ann", "t hg38", rows.reversed())
+
+    power_loss()
+    start([])
+    sign_in("ann-again")
+    expect result_of("ann-again", "SCAN t") == rows
   })
 }

@@ -10,6 +10,13 @@ pub fn Paged.new<T: Copy + Owned>(items: [T]) -> Paged<T> {
   Paged { pages: items.chunks(page_size).map(page => Frozen.of(copy page)) }
 }
 
+// Takes the pages of another Paged.
+pub fn from_pages<T: Copy + Owned>(take pages: List<Frozen<List<T>>>) -> Paged<T> {
+  require every at in 0..pages.size - 1 { pages[at].value.size == page_size }
+
+  Paged { pages }
+}
+
 pub fn Paged.size(self) -> Int {
   last = @pages.last() else return 0
   (@pages.size - 1) * page_size + last.value.size

@@ -2,13 +2,29 @@
 import ./names { Name }
 import ./refusal { Refusal }
 
-pub type Command = load(name: Name, genome: Name) | list | drop(Name) | quit
+pub type CursorId = distinct Int
+pub type RowCount = Int where it >= 1
 
-table Verb | word: Str | arguments: Str | has_rows: Bool {
-  load     | "LOAD"    | "NAME GENOME"  | true
-  list     | "LIST"    | ""             | false
-  drop     | "DROP"    | "NAME"         | false
-  quit     | "QUIT"    | ""             | false
+// A query, with the names of what it reads.
+pub type QueryRequest = scan(Name)
+
+pub type Command =
+  | load(name: Name, genome: Name)
+  | list
+  | drop(Name)
+  | open(QueryRequest)
+  | fetch(CursorId, count: RowCount?)
+  | close(CursorId)
+  | quit
+
+table Verb | word: Str | arguments: Str   | has_rows: Bool {
+  load     | "LOAD"    | "NAME GENOME"    | true
+  list     | "LIST"    | ""               | false
+  drop     | "DROP"    | "NAME"           | false
+  scan     | "SCAN"    | "TRACK"          | false
+  fetch    | "FETCH"   | "CURSOR [COUNT]" | false
+  close    | "CLOSE"   | "CURSOR"         | false
+  quit     | "QUIT"    | ""               | false
 }
 
 // Returns the token in the line that has to begin a connection.
@@ -24,6 +40,10 @@ pub fn parse(line: Str) -> Command {
     (:load, [name, genome]) => :load(parse_name(name), parse_name(genome))
     (:list, []) => :list
     (:drop, [name]) => :drop(parse_name(name))
+    (:scan, [track]) => :open(:scan(parse_name(track)))
+    (:fetch, [cursor]) => :fetch(parse_cursor(cursor), none)
+    (:fetch, [cursor, count]) => :fetch(parse_cursor(cursor), parse_count(count))
+    (:close, [cursor]) => :close(parse_cursor(cursor))
     (:quit, []) => :quit
     else => fail Refusal.usage("{verb.word} {verb.arguments}".trim_end())
   }
@@ -38,3 +58,10 @@ fn find_verb(line: Str) -> Verb? {
 }
 
 fn parse_name(word: Str) -> Name { Name.of(word) else fail Refusal.bad_name }
+
+fn parse_cursor(word: Str) -> CursorId { CursorId(word.to_int() else fail Refusal.no_cursor) }
+
+fn parse_count(word: Str) -> RowCount {
+  number = word.to_int() else fail Refusal.bad_count
+  RowCount.of(number) else fail Refusal.bad_count
+}

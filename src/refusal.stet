@@ -6,11 +6,14 @@ pub type Refusal =
   | bad_token
   | usage(expected: Text)
   | bad_name
+  | bad_count
   | bad_row(line_number: Int, problem: RowProblem)
   | too_large(max_rows: Int)
   | exists
   | missing(name: Text)
   | over_quota(max: Int, unit: Text)
+  | no_cursor
+  | too_many_cursors(max: Int)
   | busy
 
 pub table RowProblem | message: Str {
@@ -29,11 +32,14 @@ pub fn Refusal.describe(self) -> Text {
     :bad_token => "auth that token isn't valid"
     :usage(expected) => "usage {expected}"
     :bad_name => "name a name is 1 to 64 letters, digits, dots, dashes and underscores"
+    :bad_count => "count a count is a whole number from 1 up"
     :bad_row(line_number, problem) => "row line {line_number}: {problem.message}"
     :too_large(max_rows) => "large that's more than {max_rows} rows"
     :exists => "exists that name is taken"
     :missing(name) => "missing there's nothing named {name}"
     :over_quota(max, unit) => "quota a researcher may keep {max} {unit}"
+    :no_cursor => "cursor this connection has no such cursor"
+    :too_many_cursors(max) => "cursors a connection may have {max} open cursors"
     :busy => "busy try again later"
   }
 }

@@ -1,8 +1,11 @@
-// Reads the rows that clients load.
+// Reads the rows that clients load, and writes the rows that they fetch.
 import ./names { Label }
+import ./query { Row }
 import ./refusal { RowProblem }
 import ./span { Position, Span }
 import ./track { Feature, Strand }
+
+// ## Reading
 
 pub fn parse_feature(line: [u8]) -> Feature {
   match line.words().list() {
@@ -42,3 +45,18 @@ fn parse_span(start_word: [u8], end_word: [u8]) -> Span {
 fn parse_strand(word: [u8]) -> Strand {
   Strand.all.first_where(strand => strand.symbol.bytes == word) else fail RowProblem.strand
 }
+
+// ## Writing
+
+pub fn format_row(row: Row) -> Text {
+  feature = format_feature(row.feature)
+  match row.finding {
+    :itself => feature
+  }
+}
+
+fn format_feature(feature: Feature) -> Text {
+  "{feature.chromosome} {format_span(feature.span)} {feature.name} {feature.strand.symbol}"
+}
+
+fn format_span(span: Span) -> Text { "{span.start} {span.end}" }

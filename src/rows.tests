@@ -22,3 +22,8 @@ expect parse_feature("chr1 0 1000000000000").span.end == 1_000_000_000_000
 test "no line makes the parser panic" (line: List<u8>) {
   _ = parse_feature(line) catch _ {}
 }
+
+test "a feature that's written reads back the same" (span: Span, strand: Strand) {
+  written = Feature { chromosome: "HLA-A*01:01", span, name: "a|b", strand }
+  expect parse_feature(format_feature(written)) == written
+}

@@ -2,8 +2,11 @@
 import cores
 import server/listener
 import server/rules
+import ./cursor { Cursor }
 import ./names { Name }
-import ./protocol { Command }
+import ./protocol { Command, CursorId, QueryRequest, RowCount }
+import ./query { Query }
+import ./refusal { Refusal }
 import ./researcher { Researcher }
 import ./rows
 import ./saving
@@ -14,7 +17,14 @@ import ./upload
 // The most features in one track.
 const max_rows = 2_000_000
 
-pub type Session { researcher: Researcher }
+const max_cursors = 32
+const bytes_per_send = 32 << 10
+
+pub type Session {
+  researcher: Researcher,
+  cursors: Map<CursorId, Cursor> = Map(),
+  cursors_opened: Int = 0,
+}
 
 pub fn Session.new(researcher: Researcher) -> Session { Session { researcher } }
 
@@ -25,6 +35,12 @@ pub fn Session.run(edit self, edit connection: listener.Connection, command: Com
     :list => @list(edit connection)
     :drop(name) => {
       database.change(rules.no_caller(), (state, _) => state.drop_dataset(@researcher, name))
+      "OK"
+    }
+    :open(request) => @open(request)
+    :fetch(id, count) => @fetch(edit connection, id, count)
+    :close(id) => {
+      _ = @cursors.swap_remove(id) else fail Refusal.no_cursor
       "OK"
     }
     :quit => "OK"
@@ -50,4 +66,44 @@ fn Session.list(self, edit connection: listener.Connection) -> Text {
 
   connection.send(lines.join(""))
   "OK {listings.size}"
+}
+
+// ## Cursors
+
+fn Session.open(edit self, request: QueryRequest) -> Text {
+  if @cursors.size >= max_cursors { fail Refusal.too_many_cursors(max_cursors) }
+  query = @look_up(request)
+  @cursors_opened += 1
+  @cursors[CursorId(@cursors_opened)] = Cursor(query)
+  "OK {@cursors_opened}"
+}
+
+// The query keeps what it reads, so it isn't affected by later changes.
+fn Session.look_up(self, request: QueryRequest) -> Query {
+  state = database.state()
+  match request {
+    :scan(name) => :scan(state.track(@researcher, name))
+  }
+}
+
+// With no count, it sends all the rows that are left.
+fn Session.fetch(
+  edit self,
+  edit connection: listener.Connection,
+  id: CursorId,
+  count: RowCount?,
+) -> Text {
+  edit cursor = @cursors.get(id) else fail Refusal.no_cursor
+  var sent = 0, output = ""
+  while sent != count and cursor.next_row() is some(row) {
+    output.add("ROW {rows.format_row(row)}\n")
+    sent += 1
+    if output.size >= bytes_per_send {
+      connection.send(output)
+      output.clear()
+    }
+  }
+
+  connection.send(output)
+  if cursor.has_more() { "OK {sent} more" } else { "OK {sent} done" }
 }

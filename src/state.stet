@@ -1,10 +1,11 @@
 // The saved data. Its tables are private, so these methods decide who may see and change what.
 import server/saved_state
 import server/store
-import ./dataset { Kind, Page }
+import ./dataset { Dataset, Kind, Page }
 import ./names { Name }
 import ./refusal { Refusal }
 import ./researcher { Researcher }
+import ./track { Track }
 
 // What one researcher may keep.
 const max_datasets = 1_000
@@ -40,6 +41,17 @@ pub data Listing { name: Name, entry: Entry }
 // All that a researcher can see, in order of name.
 pub fn State.list(self, viewer: Researcher) -> List<Listing> {
   @private.all().under(viewer.name).map(row => Listing { name: row.key().1, entry: row.value() })
+}
+
+pub fn State.track(self, viewer: Researcher, name: Name) -> Track {
+  match @dataset(viewer, name) {
+    :track(track) => track
+  }
+}
+
+fn State.dataset(self, viewer: Researcher, name: Name) -> Dataset {
+  entry = @private.get((viewer.name, name)) else fail Refusal.missing(name)
+  dataset.restore(entry.kind, @pages.all().under(entry.contents).values())
 }
 
 pub fn State.drop_dataset(edit self, owner: Researcher, name: Name) {

@@ -4,6 +4,7 @@ import net
 import tasks
 import server/config
 import server/listener
+import ./cursor
 import ./protocol { Command }
 import ./refusal { Refusal }
 import ./researcher { Researcher }
@@ -56,11 +57,13 @@ fn answer_request(edit connection: listener.Connection, edit session: Session) -
         if refusal is :unknown_command { Next.hang_up } else { :stay_open },
       )
       error.Error(failure) => (report_failed_save(failure), Next.stay_open)
+      cursor.Canceled(_) => fail listener.EndReason.aborted
       listener.EndReason(reason) => fail reason
     }
   }
 
   connection.send("{reply}\n")
+  connection.flush()  // The next request may take a long time, even if it has already arrived.
   next
 }
 

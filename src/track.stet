@@ -19,3 +19,8 @@ pub fn Track.new(genome: Name, take features: List<Feature>) -> Track {
   features.sort_by(feature => (feature.chromosome[..], feature.span.start, feature.span.end))
   Track { genome, features: Paged(features) }
 }
+
+// Takes the pages of a track that was saved, which are in order already.
+pub fn restore(genome: Name, pages: List<Frozen<List<Feature>>>) -> Track {
+  Track { genome, features: paged.from_pages(pages) }
+}
