@@ -215,3 +215,37 @@ test "a track of several pages reads back whole after a restart" {
     expect result_of("ann-again", "SCAN t") == rows
   })
 }
+
+// ## Queries
+
+test "OVERLAP pairs the features that share a position, and not those that only touch" {
+  with_server(() => {
+    sign_in("ann")
+    load("ann", "genes hg38", ["chr1 10 20 g +", "chr2 10 20 h -", "chr3 10 20 i +"])
+    load("ann", "peaks hg38", [
+      "chr1 0 10 touches",
+      "chr1 20 30 touches",
+      "chr1 0 11 left",
+      "chr1 19 30 right -",
+      "chr10 10 20 elsewhere",
+      "chr2 0 99 around",
+    ])
+
+    expect result_of("ann", "OVERLAP genes peaks") == [
+      "chr1 10 20 g + chr1 0 11 left . 1",
+      "chr1 10 20 g + chr1 19 30 right - 1",
+      "chr2 10 20 h - chr2 0 99 around . 10",
+    ]
+  })
+}
+
+test "tracks on different genome versions aren't compared" {
+  with_server(() => {
+    sign_in("ann")
+    load("ann", "genes hg38", ["chr1 10 20"])
+    load("ann", "peaks hg19", ["chr1 10 20"])
+    for verb in ["OVERLAP"] {
+      expect send("ann", "{verb} genes peaks") == ["ERR genome hg38 isn't hg19, so translate first"]
+    }
+  })
+}

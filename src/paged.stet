@@ -23,3 +23,14 @@ pub fn Paged.size(self) -> Int {
 }
 
 pub fn Paged.at(self, index: Int) -> read T { @pages[index / page_size].value[index % page_size] }
+
+// The items for which `is_before` is true have to come first. Returns how many there are.
+pub fn Paged.partition_point(self, is_before: fn(T) -> Bool) -> Int {
+  whole_pages = @pages.partition_point(page => is_before(page.value[page.value.size - 1]))
+  page = @pages.get(whole_pages) else return @size()
+  whole_pages * page_size + page.value.partition_point(item => is_before(item))
+}
+
+pub fn Paged.map_range<T, U: Owned>(self, first: Int, end: Int, f: fn(T) -> U) -> List<U> {
+  List.filled_by(end - first, offset => f(@at(first + offset)))
+}

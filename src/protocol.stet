@@ -6,7 +6,7 @@ pub type CursorId = distinct Int
 pub type RowCount = Int where it >= 1
 
 // A query, with the names of what it reads.
-pub type QueryRequest = scan(Name)
+pub type QueryRequest = scan(Name) | overlap(Name, Name)
 
 pub type Command =
   | load(name: Name, genome: Name)
@@ -22,6 +22,7 @@ table Verb | word: Str | arguments: Str   | has_rows: Bool {
   list     | "LIST"    | ""               | false
   drop     | "DROP"    | "NAME"           | false
   scan     | "SCAN"    | "TRACK"          | false
+  overlap  | "OVERLAP" | "TRACK OTHER"    | false
   fetch    | "FETCH"   | "CURSOR [COUNT]" | false
   close    | "CLOSE"   | "CURSOR"         | false
   quit     | "QUIT"    | ""               | false
@@ -41,6 +42,7 @@ pub fn parse(line: Str) -> Command {
     (:list, []) => :list
     (:drop, [name]) => :drop(parse_name(name))
     (:scan, [track]) => :open(:scan(parse_name(track)))
+    (:overlap, [track, other]) => :open(:overlap(parse_name(track), parse_name(other)))
     (:fetch, [cursor]) => :fetch(parse_cursor(cursor), none)
     (:fetch, [cursor, count]) => :fetch(parse_cursor(cursor), parse_count(count))
     (:close, [cursor]) => :close(parse_cursor(cursor))

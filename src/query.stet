@@ -1,10 +1,13 @@
 // A query goes through the features of one track, its subject, and reports what it finds for each.
+import ./genomes { Pair }
 import ./names { Label }
-import ./track { Feature, Track }
+import ./overlap { OverlapIndex }
+import ./span { Span }
+import ./track { Feature, Run, Track }
 
-pub type Query = scan(Track)
+pub type Query = scan(Track) | overlap(Pair)
 
-pub type Finding = | itself
+pub type Finding = itself | overlap(other: Feature, common: Span)
 
 // One line of a query's result.
 pub data Row { feature: Feature, finding: Finding }
@@ -12,20 +15,29 @@ pub data Row { feature: Feature, finding: Finding }
 pub fn Query.subject(self) -> read Track {
   match self {
     :scan(track) => track
+    :overlap(pair) => pair.subject
   }
 }
 
 // What a query works out once for a chromosome, so that each feature there is quick to answer.
-pub type Finder = | scan
+pub type Finder = scan | overlap(Run, OverlapIndex)
 
-pub fn Query.finder_for(self, _chromosome: Label) -> Finder {
+pub fn Query.finder_for(self, chromosome: Label) -> Finder {
   match self {
     :scan(_) => :scan
+    :overlap(pair) => {
+      others = pair.other.on(chromosome)
+      :overlap(others, OverlapIndex(others.spans()))
+    }
   }
 }
 
-pub fn Finder.find(self, _feature: Feature) -> List<Finding> {
+pub fn Finder.find(self, feature: Feature) -> List<Finding> {
   match self {
     :scan => [:itself]
+    :overlap(others, index) => index.overlapping(feature.span).map(at => {
+      other = others.at(at)
+      Finding.overlap(other, feature.span.clip_to(other.span))
+    })
   }
 }

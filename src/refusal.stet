@@ -12,6 +12,7 @@ pub type Refusal =
   | exists
   | missing(name: Text)
   | over_quota(max: Int, unit: Text)
+  | wrong_genome(one: Text, other: Text)
   | no_cursor
   | too_many_cursors(max: Int)
   | busy
@@ -38,6 +39,7 @@ pub fn Refusal.describe(self) -> Text {
     :exists => "exists that name is taken"
     :missing(name) => "missing there's nothing named {name}"
     :over_quota(max, unit) => "quota a researcher may keep {max} {unit}"
+    :wrong_genome(one, other) => "genome {one} isn't {other}, so translate first"
     :no_cursor => "cursor this connection has no such cursor"
     :too_many_cursors(max) => "cursors a connection may have {max} open cursors"
     :busy => "busy try again later"

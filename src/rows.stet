@@ -52,6 +52,7 @@ pub fn format_row(row: Row) -> Text {
   feature = format_feature(row.feature)
   match row.finding {
     :itself => feature
+    :overlap(other, common) => "{feature} {format_feature(other)} {common.size()}"
   }
 }
 

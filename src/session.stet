@@ -3,6 +3,7 @@ import cores
 import server/listener
 import server/rules
 import ./cursor { Cursor }
+import ./genomes { Pair }
 import ./names { Name }
 import ./protocol { Command, CursorId, QueryRequest, RowCount }
 import ./query { Query }
@@ -10,7 +11,7 @@ import ./refusal { Refusal }
 import ./researcher { Researcher }
 import ./rows
 import ./saving
-import ./state { database }
+import ./state { database, State }
 import ./track { Track }
 import ./upload
 
@@ -83,7 +84,12 @@ fn Session.look_up(self, request: QueryRequest) -> Query {
   state = database.state()
   match request {
     :scan(name) => :scan(state.track(@researcher, name))
+    :overlap(name, other) => :overlap(@pair(state, name, other))
   }
+}
+
+fn Session.pair(self, state: State, name: Name, other: Name) -> Pair {
+  Pair(state.track(@researcher, name), state.track(@researcher, other))
 }
 
 // With no count, it sends all the rows that are left.

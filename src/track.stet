@@ -24,3 +24,18 @@ pub fn Track.new(genome: Name, take features: List<Feature>) -> Track {
 pub fn restore(genome: Name, pages: List<Frozen<List<Feature>>>) -> Track {
   Track { genome, features: paged.from_pages(pages) }
 }
+
+// A track's features on one chromosome.
+pub type Run { features: Paged<Feature>, first: Int, end: Int }
+
+pub fn Track.on(self, chromosome: Label) -> Run {
+  Run {
+    features: @features,
+    first: @features.partition_point(feature => feature.chromosome < chromosome),
+    end: @features.partition_point(feature => feature.chromosome <= chromosome),
+  }
+}
+
+pub fn Run.at(self, index: Int) -> read Feature { @features.at(@first + index) }
+
+pub fn Run.spans(self) -> List<Span> { @features.map_range(@first, @end, feature => feature.span) }

@@ -1,0 +1,18 @@
+// The test that tracks have to pass before a query can use them together.
+import ./refusal { Refusal }
+import ./track { Track }
+
+// Every query that compares two tracks takes them as a Pair.
+pub type Pair { pub readonly subject: Track, pub readonly other: Track }
+  // **Versions.** Tracks on different genome versions are never compared.
+  claim @subject.genome == @other.genome
+
+pub fn Pair.new(subject: Track, other: Track) -> Pair {
+  claim succeeds == (subject.genome == other.genome)
+  claim if succeeds {
+    identical(result.subject, subject) and identical(result.other, other)
+  }
+
+  if subject.genome != other.genome { fail Refusal.wrong_genome(subject.genome, other.genome) }
+  Pair { subject, other }
+}
