@@ -239,12 +239,33 @@ test "OVERLAP pairs the features that share a position, and not those that only 
   })
 }
 
+test "SUBTRACT leaves the parts of each feature that the other track doesn't cover" {
+  with_server(() => {
+    sign_in("ann")
+    load("ann", "genes hg38", [
+      "chr1 0 100 cut +",
+      "chr1 12 28 gone",
+      "chr1 30 50 touched",
+      "chr2 0 1000000000000 alone",
+    ])
+    load("ann", "mask hg38", ["chr1 10 20", "chr1 20 30", "chr1 50 90", "chr1 60 70"])
+
+    expect result_of("ann", "SUBTRACT genes mask") == [
+      "chr1 0 100 cut + 0 10",
+      "chr1 0 100 cut + 30 50",
+      "chr1 0 100 cut + 90 100",
+      "chr1 30 50 touched . 30 50",
+      "chr2 0 1000000000000 alone . 0 1000000000000",
+    ]
+  })
+}
+
 test "tracks on different genome versions aren't compared" {
   with_server(() => {
     sign_in("ann")
     load("ann", "genes hg38", ["chr1 10 20"])
     load("ann", "peaks hg19", ["chr1 10 20"])
-    for verb in ["OVERLAP"] {
+    for verb in ["OVERLAP", "SUBTRACT"] {
       expect send("ann", "{verb} genes peaks") == ["ERR genome hg38 isn't hg19, so translate first"]
     }
   })

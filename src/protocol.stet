@@ -6,7 +6,7 @@ pub type CursorId = distinct Int
 pub type RowCount = Int where it >= 1
 
 // A query, with the names of what it reads.
-pub type QueryRequest = scan(Name) | overlap(Name, Name)
+pub type QueryRequest = scan(Name) | overlap(Name, Name) | subtract(Name, Name)
 
 pub type Command =
   | load(name: Name, genome: Name)
@@ -17,15 +17,16 @@ pub type Command =
   | close(CursorId)
   | quit
 
-table Verb | word: Str | arguments: Str   | has_rows: Bool {
-  load     | "LOAD"    | "NAME GENOME"    | true
-  list     | "LIST"    | ""               | false
-  drop     | "DROP"    | "NAME"           | false
-  scan     | "SCAN"    | "TRACK"          | false
-  overlap  | "OVERLAP" | "TRACK OTHER"    | false
-  fetch    | "FETCH"   | "CURSOR [COUNT]" | false
-  close    | "CLOSE"   | "CURSOR"         | false
-  quit     | "QUIT"    | ""               | false
+table Verb | word: Str  | arguments: Str   | has_rows: Bool {
+  load     | "LOAD"     | "NAME GENOME"    | true
+  list     | "LIST"     | ""               | false
+  drop     | "DROP"     | "NAME"           | false
+  scan     | "SCAN"     | "TRACK"          | false
+  overlap  | "OVERLAP"  | "TRACK OTHER"    | false
+  subtract | "SUBTRACT" | "TRACK OTHER"    | false
+  fetch    | "FETCH"    | "CURSOR [COUNT]" | false
+  close    | "CLOSE"    | "CURSOR"         | false
+  quit     | "QUIT"     | ""               | false
 }
 
 // Returns the token in the line that has to begin a connection.
@@ -43,6 +44,7 @@ pub fn parse(line: Str) -> Command {
     (:drop, [name]) => :drop(parse_name(name))
     (:scan, [track]) => :open(:scan(parse_name(track)))
     (:overlap, [track, other]) => :open(:overlap(parse_name(track), parse_name(other)))
+    (:subtract, [track, other]) => :open(:subtract(parse_name(track), parse_name(other)))
     (:fetch, [cursor]) => :fetch(parse_cursor(cursor), none)
     (:fetch, [cursor, count]) => :fetch(parse_cursor(cursor), parse_count(count))
     (:close, [cursor]) => :close(parse_cursor(cursor))

@@ -53,6 +53,7 @@ pub fn format_row(row: Row) -> Text {
   match row.finding {
     :itself => feature
     :overlap(other, common) => "{feature} {format_feature(other)} {common.size()}"
+    :remainder(span) => "{feature} {format_span(span)}"
   }
 }
 

@@ -85,6 +85,7 @@ fn Session.look_up(self, request: QueryRequest) -> Query {
   match request {
     :scan(name) => :scan(state.track(@researcher, name))
     :overlap(name, other) => :overlap(@pair(state, name, other))
+    :subtract(name, other) => :subtract(@pair(state, name, other))
   }
 }
 
