@@ -260,12 +260,41 @@ test "SUBTRACT leaves the parts of each feature that the other track doesn't cov
   })
 }
 
+test "UPSTREAM looks to the side that each gene's strand says, and reports every tie" {
+  with_server(() => {
+    sign_in("ann")
+    load("ann", "genes hg38", [
+      "chr1 50 60 forward +",
+      "chr1 50 60 backward -",
+      "chr1 50 60 unknown",
+      "chr2 50 60 alone +",
+    ])
+    load("ann", "peaks hg38", [
+      "chr1 0 45 long",
+      "chr1 20 30 far",
+      "chr1 40 45 short -",
+      "chr1 48 62 overlaps",
+      "chr1 60 70 touches",
+      "chr1 61 62 beyond",
+      "chr2 70 80 downstream",
+    ])
+
+    expect result_of("ann", "UPSTREAM genes peaks") == [
+      "chr1 50 60 forward + nearest chr1 0 45 long . 5",
+      "chr1 50 60 forward + nearest chr1 40 45 short - 5",
+      "chr1 50 60 backward - nearest chr1 60 70 touches . 0",
+      "chr1 50 60 unknown . unstranded",
+      "chr2 50 60 alone + none",
+    ]
+  })
+}
+
 test "tracks on different genome versions aren't compared" {
   with_server(() => {
     sign_in("ann")
     load("ann", "genes hg38", ["chr1 10 20"])
     load("ann", "peaks hg19", ["chr1 10 20"])
-    for verb in ["OVERLAP", "SUBTRACT"] {
+    for verb in ["OVERLAP", "SUBTRACT", "UPSTREAM"] {
       expect send("ann", "{verb} genes peaks") == ["ERR genome hg38 isn't hg19, so translate first"]
     }
   })

@@ -6,7 +6,11 @@ pub type CursorId = distinct Int
 pub type RowCount = Int where it >= 1
 
 // A query, with the names of what it reads.
-pub type QueryRequest = scan(Name) | overlap(Name, Name) | subtract(Name, Name)
+pub type QueryRequest =
+  | scan(Name)
+  | overlap(Name, Name)
+  | subtract(Name, Name)
+  | upstream(Name, Name)
 
 pub type Command =
   | load(name: Name, genome: Name)
@@ -24,6 +28,7 @@ table Verb | word: Str  | arguments: Str   | has_rows: Bool {
   scan     | "SCAN"     | "TRACK"          | false
   overlap  | "OVERLAP"  | "TRACK OTHER"    | false
   subtract | "SUBTRACT" | "TRACK OTHER"    | false
+  upstream | "UPSTREAM" | "GENES OTHER"    | false
   fetch    | "FETCH"    | "CURSOR [COUNT]" | false
   close    | "CLOSE"    | "CURSOR"         | false
   quit     | "QUIT"     | ""               | false
@@ -45,6 +50,7 @@ pub fn parse(line: Str) -> Command {
     (:scan, [track]) => :open(:scan(parse_name(track)))
     (:overlap, [track, other]) => :open(:overlap(parse_name(track), parse_name(other)))
     (:subtract, [track, other]) => :open(:subtract(parse_name(track), parse_name(other)))
+    (:upstream, [genes, other]) => :open(:upstream(parse_name(genes), parse_name(other)))
     (:fetch, [cursor]) => :fetch(parse_cursor(cursor), none)
     (:fetch, [cursor, count]) => :fetch(parse_cursor(cursor), parse_count(count))
     (:close, [cursor]) => :close(parse_cursor(cursor))

@@ -5,10 +5,17 @@ import ./overlap { OverlapIndex }
 import ./span { Span }
 import ./subtract { Gaps }
 import ./track { Feature, Run, Track }
+import ./upstream { Direction, UpstreamIndex }
 
-pub type Query = scan(Track) | overlap(Pair) | subtract(Pair)
+pub type Query = scan(Track) | overlap(Pair) | subtract(Pair) | upstream(Pair)
 
-pub type Finding = itself | overlap(other: Feature, common: Span) | remainder(Span)
+pub type Finding =
+  | itself
+  | overlap(other: Feature, common: Span)
+  | remainder(Span)
+  | upstream(other: Feature, distance: Int)
+  | nothing_upstream
+  | no_direction
 
 // One line of a query's result.
 pub data Row { feature: Feature, finding: Finding }
@@ -16,12 +23,12 @@ pub data Row { feature: Feature, finding: Finding }
 pub fn Query.subject(self) -> read Track {
   match self {
     :scan(track) => track
-    :overlap(pair) | :subtract(pair) => pair.subject
+    :overlap(pair) | :subtract(pair) | :upstream(pair) => pair.subject
   }
 }
 
 // What a query works out once for a chromosome, so that each feature there is quick to answer.
-pub type Finder = scan | overlap(Run, OverlapIndex) | subtract(Gaps)
+pub type Finder = scan | overlap(Run, OverlapIndex) | subtract(Gaps) | upstream(Run, UpstreamIndex)
 
 pub fn Query.finder_for(self, chromosome: Label) -> Finder {
   match self {
@@ -31,6 +38,10 @@ pub fn Query.finder_for(self, chromosome: Label) -> Finder {
       :overlap(others, OverlapIndex(others.spans()))
     }
     :subtract(pair) => :subtract(Gaps(pair.other.on(chromosome).spans()))
+    :upstream(pair) => {
+      others = pair.other.on(chromosome)
+      :upstream(others, UpstreamIndex(others.spans()))
+    }
   }
 }
 
@@ -42,5 +53,21 @@ pub fn Finder.find(self, feature: Feature) -> List<Finding> {
       Finding.overlap(other, feature.span.clip_to(other.span))
     })
     :subtract(gaps) => gaps.within(feature.span).map(left => Finding.remainder(left))
+    :upstream(others, index) => find_upstream(feature, others, index)
   }
+}
+
+fn find_upstream(gene: Feature, others: Run, index: UpstreamIndex) -> List<Finding> {
+  direction: Direction = match gene.strand {
+    :plus => :plus
+    :minus => :minus
+    :unstranded => return [:no_direction]
+  }
+
+  nearest = index.nearest(gene.span, direction)
+  if nearest.is_empty() { return [:nothing_upstream] }
+  nearest.map(at => {
+    other = others.at(at)
+    Finding.upstream(other, upstream.distance(gene.span, direction, other.span))
+  })
 }

@@ -54,6 +54,9 @@ pub fn format_row(row: Row) -> Text {
     :itself => feature
     :overlap(other, common) => "{feature} {format_feature(other)} {common.size()}"
     :remainder(span) => "{feature} {format_span(span)}"
+    :upstream(other, distance) => "{feature} nearest {format_feature(other)} {distance}"
+    :nothing_upstream => "{feature} none"
+    :no_direction => "{feature} unstranded"
   }
 }
 

@@ -86,6 +86,7 @@ fn Session.look_up(self, request: QueryRequest) -> Query {
     :scan(name) => :scan(state.track(@researcher, name))
     :overlap(name, other) => :overlap(@pair(state, name, other))
     :subtract(name, other) => :subtract(@pair(state, name, other))
+    :upstream(name, other) => :upstream(@pair(state, name, other))
   }
 }
 
