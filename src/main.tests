@@ -33,6 +33,10 @@ fn load(connection: Str, name_and_genome: Str, rows: [Str]) {
   expect send_rows(connection, "LOAD {name_and_genome}", rows) == ["OK {rows.size}"]
 }
 
+fn align(connection: Str, name_and_genomes: Str, rows: [Str]) {
+  expect send_rows(connection, "ALIGN {name_and_genomes}", rows) == ["OK {rows.size}"]
+}
+
 // Opens a cursor, and returns its number.
 fn open(connection: Str, query: Str) -> Text {
   [reply] = send(connection, query) else panic("expected one line")
@@ -297,5 +301,20 @@ test "tracks on different genome versions aren't compared" {
     for verb in ["OVERLAP", "SUBTRACT", "UPSTREAM"] {
       expect send("ann", "{verb} genes peaks") == ["ERR genome hg38 isn't hg19, so translate first"]
     }
+  })
+}
+
+// ## Translation
+
+test "an alignment is kept like a track, but can't stand in for one" {
+  with_server(() => {
+    sign_in("ann")
+    align("ann", "lift hg19 hg38", ["chr1 0 5 chr1 10 15 +"])
+    expect send("ann", "LIST") == ["ROW lift alignment hg19 hg38 1", "OK 1"]
+    expect send("ann", "SCAN lift") == ["ERR kind lift isn't a track"]
+    expect send_rows("ann", "LOAD lift hg19", []) == [name_taken]
+    expect send_rows("ann", "ALIGN loop hg19 hg19", ["chr1 0 5 chr1 10 15 +"])
+      == ["ERR genome an alignment goes between two different versions"]
+    expect send("ann", "DROP lift\nLIST") == ["OK", "OK 0"]
   })
 }

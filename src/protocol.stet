@@ -14,6 +14,7 @@ pub type QueryRequest =
 
 pub type Command =
   | load(name: Name, genome: Name)
+  | align(name: Name, from: Name, to: Name)
   | list
   | drop(Name)
   | open(QueryRequest)
@@ -23,6 +24,7 @@ pub type Command =
 
 table Verb | word: Str  | arguments: Str   | has_rows: Bool {
   load     | "LOAD"     | "NAME GENOME"    | true
+  align    | "ALIGN"    | "NAME FROM TO"   | true
   list     | "LIST"     | ""               | false
   drop     | "DROP"     | "NAME"           | false
   scan     | "SCAN"     | "TRACK"          | false
@@ -45,6 +47,10 @@ pub fn parse(line: Str) -> Command {
   words = line.words().list()
   match (verb, words[1..]) {
     (:load, [name, genome]) => :load(parse_name(name), parse_name(genome))
+    (:align, [name, from, to]) => {
+      if from == to { fail Refusal.same_genome }
+      :align(parse_name(name), parse_name(from), parse_name(to))
+    }
     (:list, []) => :list
     (:drop, [name]) => :drop(parse_name(name))
     (:scan, [track]) => :open(:scan(parse_name(track)))

@@ -11,6 +11,8 @@ pub type Refusal =
   | too_large(max_rows: Int)
   | exists
   | missing(name: Text)
+  | not_a_track(name: Text)
+  | same_genome
   | over_quota(max: Int, unit: Text)
   | wrong_genome(one: Text, other: Text)
   | no_cursor
@@ -19,10 +21,13 @@ pub type Refusal =
 
 pub table RowProblem | message: Str {
   feature_fields     | "expected CHROMOSOME START END [NAME [STRAND]]"
+  block_fields       | "expected CHROMOSOME START END NEW_CHROMOSOME NEW_START NEW_END DIRECTION"
   label              | "a chromosome or a feature's name is 1 to 100 printable ASCII characters"
   position           | "a position is a whole number from 0 to 1000000000000"
   empty              | "the end has to be after the start"
   strand             | "a strand is +, - or ."
+  direction          | "a block's direction is + or -"
+  unequal_sizes      | "a block has to be the same length in both versions"
 }
 
 // A code for programs to read, and then an explanation for people.
@@ -38,6 +43,8 @@ pub fn Refusal.describe(self) -> Text {
     :too_large(max_rows) => "large that's more than {max_rows} rows"
     :exists => "exists that name is taken"
     :missing(name) => "missing there's nothing named {name}"
+    :not_a_track(name) => "kind {name} isn't a track"
+    :same_genome => "genome an alignment goes between two different versions"
     :over_quota(max, unit) => "quota a researcher may keep {max} {unit}"
     :wrong_genome(one, other) => "genome {one} isn't {other}, so translate first"
     :no_cursor => "cursor this connection has no such cursor"

@@ -1,4 +1,5 @@
 // Reads the rows that clients load, and writes the rows that they fetch.
+import ./alignment { Block }
 import ./names { Label }
 import ./query { Row }
 import ./refusal { RowProblem }
@@ -23,6 +24,17 @@ fn feature(chromosome: [u8], start: [u8], end: [u8], name: [u8], strand: [u8]) -
     name: parse_label(name),
     strand: parse_strand(strand),
   }
+}
+
+pub fn parse_block(line: [u8]) -> Block {
+  [chromosome, start, end, new_chromosome, new_start, new_end, direction] =
+    line.words().list() else fail RowProblem.block_fields
+  span = parse_span(start, end)
+  target = parse_span(new_start, new_end)
+  if span.size() != target.size() { fail RowProblem.unequal_sizes }
+  if direction != "+" and direction != "-" { fail RowProblem.direction }
+  route = alignment.route_between(span, parse_label(new_chromosome), target, direction == "-")
+  Block { chromosome: parse_label(chromosome), span, route }
 }
 
 fn parse_label(word: [u8]) -> Label {

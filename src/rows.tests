@@ -19,7 +19,22 @@ test "a malformed feature is refused with its reason" {
 
 expect parse_feature("chr1 0 1000000000000").span.end == 1_000_000_000_000
 
-test "no line makes the parser panic" (line: List<u8>) {
+test "a malformed block is refused with its reason" {
+  expect parse_block("chr1 0 5 chr2 10 15") fails :block_fields
+  expect parse_block("chr1 0 5 chr2 10 16 +") fails :unequal_sizes
+  expect parse_block("chr1 0 5 chr2 15 10 -") fails :empty
+  expect parse_block("chr1 0 5 chr2 10 15 .") fails :direction
+}
+
+test "a block's route leads to its target, even at the ends of the range" {
+  places = ["0 5", "999999999995 1000000000000"]
+  target = each(places)
+  block = parse_block("chr1 {each(places)} chr2 {target} {each("+", "-")}")
+  expect format_span(block.route.image(block.span)) == target
+}
+
+test "no line makes a parser panic" (line: List<u8>) {
+  _ = parse_block(line) catch _ {}
   _ = parse_feature(line) catch _ {}
 }
 

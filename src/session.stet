@@ -2,12 +2,14 @@
 import cores
 import server/listener
 import server/rules
+import ./alignment { Alignment }
 import ./cursor { Cursor }
+import ./dataset { Dataset }
 import ./genomes { Pair }
 import ./names { Name }
 import ./protocol { Command, CursorId, QueryRequest, RowCount }
 import ./query { Query }
-import ./refusal { Refusal }
+import ./refusal { Refusal, RowProblem }
 import ./researcher { Researcher }
 import ./rows
 import ./saving
@@ -15,7 +17,7 @@ import ./state { database, State }
 import ./track { Track }
 import ./upload
 
-// The most features in one track.
+// The most features in one track, or blocks in one alignment.
 const max_rows = 2_000_000
 
 const max_cursors = 32
@@ -32,7 +34,12 @@ pub fn Session.new(researcher: Researcher) -> Session { Session { researcher } }
 // Sends the reply's rows, if it has any, and returns its last line.
 pub fn Session.run(edit self, edit connection: listener.Connection, command: Command) -> Text {
   match command {
-    :load(name, genome) => @load(edit connection, name, genome)
+    :load(name, genome) => @load(edit connection, name, rows.parse_feature, features => {
+      Dataset.track(Track(genome, features))
+    })
+    :align(name, from, to) => @load(edit connection, name, rows.parse_block, blocks => {
+      Dataset.alignment(Alignment(from, to, blocks))
+    })
     :list => @list(edit connection)
     :drop(name) => {
       database.change(rules.no_caller(), (state, _) => state.drop_dataset(@researcher, name))
@@ -48,12 +55,19 @@ pub fn Session.run(edit self, edit connection: listener.Connection, command: Com
   }
 }
 
-fn Session.load(self, edit connection: listener.Connection, name: Name, genome: Name) -> Text {
+// Reads the rows that follow a request, and saves the dataset that `assemble` makes of them.
+fn Session.load<T: Copy + Owned>(
+  self,
+  edit connection: listener.Connection,
+  name: Name,
+  parse: fn([u8]) -> T fails RowProblem,
+  assemble: pure fn(List<T>) -> Dataset,
+) -> Text {
   size = saving.in_turn(@researcher, () => {
-    features = upload.read_rows(edit connection, max_rows, line => rows.parse_feature(line))
-    track = cores.compute(() => Track(genome, features)) else fail listener.EndReason.aborted
-    saving.save(@researcher, name, :track(track))
-    track.features.size()
+    uploaded = upload.read_rows(edit connection, max_rows, parse)
+    dataset = cores.compute(() => assemble(uploaded)) else fail listener.EndReason.aborted
+    saving.save(@researcher, name, dataset)
+    dataset.size()
   }) else upload.refuse(edit connection, :busy)
 
   "OK {size}"

@@ -44,9 +44,8 @@ pub fn State.list(self, viewer: Researcher) -> List<Listing> {
 }
 
 pub fn State.track(self, viewer: Researcher, name: Name) -> Track {
-  match @dataset(viewer, name) {
-    :track(track) => track
-  }
+  :track(track) = @dataset(viewer, name) else fail Refusal.not_a_track(name)
+  track
 }
 
 fn State.dataset(self, viewer: Researcher, name: Name) -> Dataset {

@@ -1,0 +1,60 @@
+// An alignment says where stretches of one genome version lie in another.
+import ./names { Label, Name }
+import ./paged { Paged }
+import ./span { max_position, Span }
+
+// How a block's positions are renumbered. Two blocks agree about a position, and its direction,
+// only if they have the same route.
+pub data Route { chromosome: Label, is_reversed: Bool, offset: Offset }
+
+type Offset = Int where -max_position <= it <= 2 * max_position
+
+pub spec fn Route.send(self, position: Int) -> Int {
+  if @is_reversed { @offset - 1 - position } else { @offset + position }
+}
+
+// Where a stretch of a block that has this route ends up.
+pub fn Route.image(self, span: Span) -> Span {
+  claim every position: Int { result.holds(@send(position)) == span.holds(position) }
+  claim result.size() == span.size()
+
+  if @is_reversed {
+    Span { start: @offset - span.end, end: @offset - span.start }
+  } else {
+    Span { start: @offset + span.start, end: @offset + span.end }
+  }
+}
+
+// A stretch of the old version that's found, without gaps, in the new one.
+pub data Block { chromosome: Label, span: Span, route: Route }
+
+pub fn route_between(source: Span, chromosome: Label, target: Span, is_reversed: Bool) -> Route {
+  require source.size() == target.size()
+  claim result.chromosome == chromosome and result.is_reversed == is_reversed
+
+  // **Reversal.** A reversed block's first position goes to its target's last, and so on inward.
+  claim every step: Int {
+    result.send(source.start + step)
+      == if is_reversed { target.end - 1 - step } else { target.start + step }
+  }
+
+  offset = if is_reversed { target.end + source.start } else { target.start - source.start }
+  Route { chromosome, is_reversed, offset }
+}
+
+// The blocks are in order of their chromosome and start in the old version, and may overlap.
+pub type Alignment {
+  pub readonly from: Name,
+  pub readonly to: Name,
+  pub readonly blocks: Paged<Block>,
+}
+
+pub fn Alignment.new(from: Name, to: Name, take blocks: List<Block>) -> Alignment {
+  blocks.sort_by(block => (block.chromosome[..], block.span.start))
+  Alignment { from, to, blocks: Paged(blocks) }
+}
+
+// Takes the pages of an alignment that was saved, which are in order already.
+pub fn restore(from: Name, to: Name, pages: List<Frozen<List<Block>>>) -> Alignment {
+  Alignment { from, to, blocks: paged.from_pages(pages) }
+}
