@@ -2,6 +2,7 @@
 import ./names { Label, Name }
 import ./paged { Paged }
 import ./span { max_position, Span }
+import ./track { Feature }
 
 // How a block's positions are renumbered. Two blocks agree about a position, and its direction,
 // only if they have the same route.
@@ -22,6 +23,16 @@ pub fn Route.image(self, span: Span) -> Span {
     Span { start: @offset - span.end, end: @offset - span.start }
   } else {
     Span { start: @offset + span.start, end: @offset + span.end }
+  }
+}
+
+// Moves `part` of a feature to the new version. A reversed section is read the other way there.
+pub fn Route.carry(self, feature: Feature, part: Span) -> Feature {
+  Feature {
+    chromosome: @chromosome,
+    span: @image(part),
+    name: feature.name,
+    strand: if @is_reversed { feature.strand.opposite() } else { feature.strand },
   }
 }
 
@@ -52,6 +63,12 @@ pub type Alignment {
 pub fn Alignment.new(from: Name, to: Name, take blocks: List<Block>) -> Alignment {
   blocks.sort_by(block => (block.chromosome[..], block.span.start))
   Alignment { from, to, blocks: Paged(blocks) }
+}
+
+pub fn Alignment.on(self, chromosome: Label) -> List<Block> {
+  first = @blocks.partition_point(block => block.chromosome < chromosome)
+  end = @blocks.partition_point(block => block.chromosome <= chromosome)
+  @blocks.map_range(first, end, block => block)
 }
 
 // Takes the pages of an alignment that was saved, which are in order already.

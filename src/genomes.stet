@@ -1,4 +1,5 @@
-// The test that tracks have to pass before a query can use them together.
+// The tests that datasets have to pass before a query can use them together.
+import ./alignment { Alignment }
 import ./refusal { Refusal }
 import ./track { Track }
 
@@ -15,4 +16,18 @@ pub fn Pair.new(subject: Track, other: Track) -> Pair {
 
   if subject.genome != other.genome { fail Refusal.wrong_genome(subject.genome, other.genome) }
   Pair { subject, other }
+}
+
+pub type Translation { pub readonly subject: Track, pub readonly alignment: Alignment }
+  // A track is only translated from the version that it's on.
+  claim @subject.genome == @alignment.from
+
+pub fn Translation.new(subject: Track, alignment: Alignment) -> Translation {
+  claim succeeds == (subject.genome == alignment.from)
+  claim if succeeds {
+    identical(result.subject, subject) and identical(result.alignment, alignment)
+  }
+
+  if subject.genome != alignment.from { fail Refusal.wrong_source(subject.genome, alignment.from) }
+  Translation { subject, alignment }
 }

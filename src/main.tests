@@ -318,3 +318,46 @@ test "an alignment is kept like a track, but can't stand in for one" {
     expect send("ann", "DROP lift\nLIST") == ["OK", "OK 0"]
   })
 }
+
+// Has a forward block, a gap, a reversed block, and a stretch that's in two places.
+fn load_translation_example(connection: Str) {
+  load(connection, "genes hg19", [
+    "chr1 90 420 split +",
+    "chr1 310 320 plain",
+    "chrUn 0 7 absent -",
+  ])
+  align(connection, "lift hg19 hg38", [
+    "chr1 100 200 chr1 1100 1200 +",
+    "chr1 300 400 chr7 500 600 -",
+    "chr1 380 410 chr9 0 30 +",
+  ])
+}
+
+test "TRANSLATE reports every piece of each feature, and turns reversed ones around" {
+  with_server(() => {
+    sign_in("ann")
+    load_translation_example("ann")
+    expect result_of("ann", "TRANSLATE genes lift") == [
+      "chr1 90 420 split + 1/7 90 100 lost",
+      "chr1 90 420 split + 2/7 100 200 mapped chr1 1100 1200 split + forward",
+      "chr1 90 420 split + 3/7 200 300 lost",
+      "chr1 90 420 split + 4/7 300 380 mapped chr7 520 600 split - reversed",
+      "chr1 90 420 split + 5/7 380 400 ambiguous",
+      "chr1 90 420 split + 6/7 400 410 mapped chr9 20 30 split + forward",
+      "chr1 90 420 split + 7/7 410 420 lost",
+      "chr1 310 320 plain . 1/1 310 320 mapped chr7 580 590 plain . reversed",
+      "chrUn 0 7 absent - 1/1 0 7 lost",
+    ]
+  })
+}
+
+test "a track is only translated by an alignment from its own version" {
+  with_server(() => {
+    sign_in("ann")
+    load("ann", "genes hg38", ["chr1 0 5"])
+    align("ann", "lift hg19 hg38", ["chr1 0 5 chr1 10 15 +"])
+    expect send("ann", "TRANSLATE genes lift")
+      == ["ERR genome the track is on hg38, but the alignment is from hg19"]
+    expect send("ann", "TRANSLATE genes genes") == ["ERR kind genes isn't an alignment"]
+  })
+}

@@ -11,6 +11,7 @@ pub type QueryRequest =
   | overlap(Name, Name)
   | subtract(Name, Name)
   | upstream(Name, Name)
+  | translate(track: Name, alignment: Name)
 
 pub type Command =
   | load(name: Name, genome: Name)
@@ -22,18 +23,19 @@ pub type Command =
   | close(CursorId)
   | quit
 
-table Verb | word: Str  | arguments: Str   | has_rows: Bool {
-  load     | "LOAD"     | "NAME GENOME"    | true
-  align    | "ALIGN"    | "NAME FROM TO"   | true
-  list     | "LIST"     | ""               | false
-  drop     | "DROP"     | "NAME"           | false
-  scan     | "SCAN"     | "TRACK"          | false
-  overlap  | "OVERLAP"  | "TRACK OTHER"    | false
-  subtract | "SUBTRACT" | "TRACK OTHER"    | false
-  upstream | "UPSTREAM" | "GENES OTHER"    | false
-  fetch    | "FETCH"    | "CURSOR [COUNT]" | false
-  close    | "CLOSE"    | "CURSOR"         | false
-  quit     | "QUIT"     | ""               | false
+table Verb  | word: Str   | arguments: Str    | has_rows: Bool {
+  load      | "LOAD"      | "NAME GENOME"     | true
+  align     | "ALIGN"     | "NAME FROM TO"    | true
+  list      | "LIST"      | ""                | false
+  drop      | "DROP"      | "NAME"            | false
+  scan      | "SCAN"      | "TRACK"           | false
+  overlap   | "OVERLAP"   | "TRACK OTHER"     | false
+  subtract  | "SUBTRACT"  | "TRACK OTHER"     | false
+  upstream  | "UPSTREAM"  | "GENES OTHER"     | false
+  translate | "TRANSLATE" | "TRACK ALIGNMENT" | false
+  fetch     | "FETCH"     | "CURSOR [COUNT]"  | false
+  close     | "CLOSE"     | "CURSOR"          | false
+  quit      | "QUIT"      | ""                | false
 }
 
 // Returns the token in the line that has to begin a connection.
@@ -57,6 +59,7 @@ pub fn parse(line: Str) -> Command {
     (:overlap, [track, other]) => :open(:overlap(parse_name(track), parse_name(other)))
     (:subtract, [track, other]) => :open(:subtract(parse_name(track), parse_name(other)))
     (:upstream, [genes, other]) => :open(:upstream(parse_name(genes), parse_name(other)))
+    (:translate, [track, blocks]) => :open(:translate(parse_name(track), parse_name(blocks)))
     (:fetch, [cursor]) => :fetch(parse_cursor(cursor), none)
     (:fetch, [cursor, count]) => :fetch(parse_cursor(cursor), parse_count(count))
     (:close, [cursor]) => :close(parse_cursor(cursor))

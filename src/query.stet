@@ -1,5 +1,6 @@
 // A query goes through the features of one track, its subject, and reports what it finds for each.
-import ./genomes { Pair }
+import ./chart { Chart, Piece }
+import ./genomes { Pair, Translation }
 import ./names { Label }
 import ./overlap { OverlapIndex }
 import ./span { Span }
@@ -7,7 +8,12 @@ import ./subtract { Gaps }
 import ./track { Feature, Run, Track }
 import ./upstream { Direction, UpstreamIndex }
 
-pub type Query = scan(Track) | overlap(Pair) | subtract(Pair) | upstream(Pair)
+pub type Query =
+  | scan(Track)
+  | overlap(Pair)
+  | subtract(Pair)
+  | upstream(Pair)
+  | translate(Translation)
 
 pub type Finding =
   | itself
@@ -16,6 +22,7 @@ pub type Finding =
   | upstream(other: Feature, distance: Int)
   | nothing_upstream
   | no_direction
+  | piece(Piece, number: Int, count: Int)
 
 // One line of a query's result.
 pub data Row { feature: Feature, finding: Finding }
@@ -24,11 +31,17 @@ pub fn Query.subject(self) -> read Track {
   match self {
     :scan(track) => track
     :overlap(pair) | :subtract(pair) | :upstream(pair) => pair.subject
+    :translate(translation) => translation.subject
   }
 }
 
 // What a query works out once for a chromosome, so that each feature there is quick to answer.
-pub type Finder = scan | overlap(Run, OverlapIndex) | subtract(Gaps) | upstream(Run, UpstreamIndex)
+pub type Finder =
+  | scan
+  | overlap(Run, OverlapIndex)
+  | subtract(Gaps)
+  | upstream(Run, UpstreamIndex)
+  | translate(Chart)
 
 pub fn Query.finder_for(self, chromosome: Label) -> Finder {
   match self {
@@ -42,6 +55,7 @@ pub fn Query.finder_for(self, chromosome: Label) -> Finder {
       others = pair.other.on(chromosome)
       :upstream(others, UpstreamIndex(others.spans()))
     }
+    :translate(translation) => :translate(Chart(translation.alignment.on(chromosome)))
   }
 }
 
@@ -54,6 +68,10 @@ pub fn Finder.find(self, feature: Feature) -> List<Finding> {
     })
     :subtract(gaps) => gaps.within(feature.span).map(left => Finding.remainder(left))
     :upstream(others, index) => find_upstream(feature, others, index)
+    :translate(chart) => {
+      pieces = chart.translate(feature.span)
+      List.filled_by(pieces.size, at => Finding.piece(pieces[at], at + 1, pieces.size))
+    }
   }
 }
 

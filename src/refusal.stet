@@ -12,9 +12,11 @@ pub type Refusal =
   | exists
   | missing(name: Text)
   | not_a_track(name: Text)
+  | not_an_alignment(name: Text)
   | same_genome
   | over_quota(max: Int, unit: Text)
   | wrong_genome(one: Text, other: Text)
+  | wrong_source(track: Text, alignment: Text)
   | no_cursor
   | too_many_cursors(max: Int)
   | busy
@@ -44,9 +46,11 @@ pub fn Refusal.describe(self) -> Text {
     :exists => "exists that name is taken"
     :missing(name) => "missing there's nothing named {name}"
     :not_a_track(name) => "kind {name} isn't a track"
+    :not_an_alignment(name) => "kind {name} isn't an alignment"
     :same_genome => "genome an alignment goes between two different versions"
     :over_quota(max, unit) => "quota a researcher may keep {max} {unit}"
     :wrong_genome(one, other) => "genome {one} isn't {other}, so translate first"
+    :wrong_source(track, from) => "genome the track is on {track}, but the alignment is from {from}"
     :no_cursor => "cursor this connection has no such cursor"
     :too_many_cursors(max) => "cursors a connection may have {max} open cursors"
     :busy => "busy try again later"

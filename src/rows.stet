@@ -1,5 +1,6 @@
 // Reads the rows that clients load, and writes the rows that they fetch.
 import ./alignment { Block }
+import ./chart { Piece }
 import ./names { Label }
 import ./query { Row }
 import ./refusal { RowProblem }
@@ -69,6 +70,20 @@ pub fn format_row(row: Row) -> Text {
     :upstream(other, distance) => "{feature} nearest {format_feature(other)} {distance}"
     :nothing_upstream => "{feature} none"
     :no_direction => "{feature} unstranded"
+    :piece(piece, number, count) => {
+      "{feature} {number}/{count} {format_span(piece.span)} {format_fate(row.feature, piece)}"
+    }
+  }
+}
+
+fn format_fate(feature: Feature, piece: Piece) -> Text {
+  match piece.fate {
+    :mapped(route) => {
+      direction = if route.is_reversed { "reversed" } else { "forward" }
+      "mapped {format_feature(route.carry(feature, piece.span))} {direction}"
+    }
+    :ambiguous => "ambiguous"
+    :lost => "lost"
   }
 }
 

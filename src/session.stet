@@ -5,7 +5,7 @@ import server/rules
 import ./alignment { Alignment }
 import ./cursor { Cursor }
 import ./dataset { Dataset }
-import ./genomes { Pair }
+import ./genomes { Pair, Translation }
 import ./names { Name }
 import ./protocol { Command, CursorId, QueryRequest, RowCount }
 import ./query { Query }
@@ -101,6 +101,10 @@ fn Session.look_up(self, request: QueryRequest) -> Query {
     :overlap(name, other) => :overlap(@pair(state, name, other))
     :subtract(name, other) => :subtract(@pair(state, name, other))
     :upstream(name, other) => :upstream(@pair(state, name, other))
+    :translate(name, alignment) => {
+      track = state.track(@researcher, name)
+      :translate(Translation(track, state.alignment(@researcher, alignment)))
+    }
   }
 }
 

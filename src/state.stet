@@ -1,6 +1,7 @@
 // The saved data. Its tables are private, so these methods decide who may see and change what.
 import server/saved_state
 import server/store
+import ./alignment { Alignment }
 import ./dataset { Dataset, Kind, Page }
 import ./names { Name }
 import ./refusal { Refusal }
@@ -46,6 +47,11 @@ pub fn State.list(self, viewer: Researcher) -> List<Listing> {
 pub fn State.track(self, viewer: Researcher, name: Name) -> Track {
   :track(track) = @dataset(viewer, name) else fail Refusal.not_a_track(name)
   track
+}
+
+pub fn State.alignment(self, viewer: Researcher, name: Name) -> Alignment {
+  :alignment(alignment) = @dataset(viewer, name) else fail Refusal.not_an_alignment(name)
+  alignment
 }
 
 fn State.dataset(self, viewer: Researcher, name: Name) -> Dataset {

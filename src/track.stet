@@ -10,6 +10,14 @@ pub table Strand | symbol: Str {
   unstranded     | "."
 }
 
+pub fn Strand.opposite(self) -> Strand {
+  match self {
+    :plus => :minus
+    :minus => :plus
+    :unstranded => :unstranded
+  }
+}
+
 pub data Feature { chromosome: Label, span: Span, name: Label, strand: Strand }
 
 // The features are in order of chromosome, start and end. Ties stay in the order they were given.
