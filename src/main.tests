@@ -361,3 +361,51 @@ test "a track is only translated by an alignment from its own version" {
     expect send("ann", "TRANSLATE genes genes") == ["ERR kind genes isn't an alignment"]
   })
 }
+
+// ## Saving results
+
+test "a saved translation is on the new version, and says how many positions it left out" {
+  with_server(() => {
+    sign_in("ann")
+    load_translation_example("ann")
+    load("ann", "peaks hg38", ["chr7 590 700 p"])
+    cursor = open("ann", "TRANSLATE genes lift")
+    expect send("ann", "SAVE {cursor} lifted") == ["OK 4 mapped=200 ambiguous=20 lost=127"]
+
+    expect result_of("ann", "SCAN lifted") == [
+      "chr1 1100 1200 split +",
+      "chr7 520 600 split -",
+      "chr7 580 590 plain .",
+      "chr9 20 30 split +",
+    ]
+    expect result_of("ann", "OVERLAP lifted peaks") == ["chr7 520 600 split - chr7 590 700 p . 10"]
+    expect send("ann", "OVERLAP lifted genes") == ["ERR genome hg38 isn't hg19, so translate first"]
+  })
+}
+
+test "each kind of query saves the stretches that it found" {
+  with_server(() => {
+    sign_in("ann")
+    load("ann", "genes hg38", ["chr1 10 20 g +", "chr2 0 5 h +"])
+    load("ann", "peaks hg38", ["chr1 0 5 p", "chr1 15 30 q"])
+    for verb in ["OVERLAP", "SUBTRACT", "UPSTREAM"] {
+      _ = send("ann", "SAVE {open("ann", "{verb} genes peaks")} {verb.lower_ascii()}")
+    }
+
+    expect result_of("ann", "SCAN overlap") == ["chr1 15 20 g +"]
+    expect result_of("ann", "SCAN subtract") == ["chr1 10 15 g +", "chr2 0 5 h +"]
+    expect result_of("ann", "SCAN upstream") == ["chr1 0 5 p ."]
+  })
+}
+
+test "SAVE keeps the rows that were already fetched too, and doesn't move the cursor" {
+  with_server(() => {
+    sign_in("ann")
+    load("ann", "t hg38", ["chr1 0 5", "chr2 0 5"])
+    expect send("ann", "SCAN t\nFETCH 1 1") == ["OK 1", "ROW chr1 0 5 . .", "OK 1 more"]
+    expect send("ann", "SAVE 1 t") == [name_taken]
+    expect send("ann", "SAVE 2 u") == [no_cursor]
+    expect send("ann", "SAVE 1 u") == ["OK 2"]
+    expect send("ann", "FETCH 1") == ["ROW chr2 0 5 . .", "OK 1 done"]
+  })
+}

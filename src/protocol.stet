@@ -20,6 +20,7 @@ pub type Command =
   | drop(Name)
   | open(QueryRequest)
   | fetch(CursorId, count: RowCount?)
+  | save(CursorId, name: Name)
   | close(CursorId)
   | quit
 
@@ -34,6 +35,7 @@ table Verb  | word: Str   | arguments: Str    | has_rows: Bool {
   upstream  | "UPSTREAM"  | "GENES OTHER"     | false
   translate | "TRANSLATE" | "TRACK ALIGNMENT" | false
   fetch     | "FETCH"     | "CURSOR [COUNT]"  | false
+  save      | "SAVE"      | "CURSOR NAME"     | false
   close     | "CLOSE"     | "CURSOR"          | false
   quit      | "QUIT"      | ""                | false
 }
@@ -62,6 +64,7 @@ pub fn parse(line: Str) -> Command {
     (:translate, [track, blocks]) => :open(:translate(parse_name(track), parse_name(blocks)))
     (:fetch, [cursor]) => :fetch(parse_cursor(cursor), none)
     (:fetch, [cursor, count]) => :fetch(parse_cursor(cursor), parse_count(count))
+    (:save, [cursor, name]) => :save(parse_cursor(cursor), parse_name(name))
     (:close, [cursor]) => :close(parse_cursor(cursor))
     (:quit, []) => :quit
     else => fail Refusal.usage("{verb.word} {verb.arguments}".trim_end())

@@ -1,7 +1,7 @@
 // A query goes through the features of one track, its subject, and reports what it finds for each.
 import ./chart { Chart, Piece }
 import ./genomes { Pair, Translation }
-import ./names { Label }
+import ./names { Label, Name }
 import ./overlap { OverlapIndex }
 import ./span { Span }
 import ./subtract { Gaps }
@@ -32,6 +32,14 @@ pub fn Query.subject(self) -> read Track {
     :scan(track) => track
     :overlap(pair) | :subtract(pair) | :upstream(pair) => pair.subject
     :translate(translation) => translation.subject
+  }
+}
+
+// The genome version that the query's result is on.
+pub fn Query.result_genome(self) -> Name {
+  match self {
+    :scan(_) | :overlap(_) | :subtract(_) | :upstream(_) => @subject().genome
+    :translate(translation) => translation.alignment.to
   }
 }
 

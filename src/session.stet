@@ -11,6 +11,7 @@ import ./protocol { Command, CursorId, QueryRequest, RowCount }
 import ./query { Query }
 import ./refusal { Refusal, RowProblem }
 import ./researcher { Researcher }
+import ./results { Results }
 import ./rows
 import ./saving
 import ./state { database, State }
@@ -47,6 +48,7 @@ pub fn Session.run(edit self, edit connection: listener.Connection, command: Com
     }
     :open(request) => @open(request)
     :fetch(id, count) => @fetch(edit connection, id, count)
+    :save(id, name) => @save_result(id, name)
     :close(id) => {
       _ = @cursors.swap_remove(id) else fail Refusal.no_cursor
       "OK"
@@ -132,4 +134,19 @@ fn Session.fetch(
 
   connection.send(output)
   if cursor.has_more() { "OK {sent} more" } else { "OK {sent} done" }
+}
+
+// Saves the whole of a cursor's result, however much of it has been fetched.
+fn Session.save_result(self, id: CursorId, name: Name) -> Text {
+  cursor = @cursors.get(id) else fail Refusal.no_cursor
+  genome = cursor.query.result_genome()
+  saving.in_turn(@researcher, () => {
+    Results { features, tally } = results.collect(cursor.query, max_rows)
+    track = cores.compute(() => Track(genome, features)) else fail listener.EndReason.aborted
+    saving.save(@researcher, name, :track(track))
+
+    size = track.features.size()
+    if cursor.query is not :translate(_) { return "OK {size}" }
+    "OK {size} mapped={tally.mapped} ambiguous={tally.ambiguous} lost={tally.lost}"
+  }) else fail Refusal.busy
 }
