@@ -147,10 +147,11 @@ test "a researcher lists and drops only their own tracks" {
 
     expect send("bob", "LIST") == ["OK 0"]
     expect send("bob", "DROP peaks") == ["ERR missing there's nothing named peaks"]
-    expect send("ann", "LIST") == ["ROW genes track hg19 1", "ROW peaks track hg38 2", "OK 2"]
+    expect send("ann", "LIST")
+      == ["ROW genes track hg19 1 ann", "ROW peaks track hg38 2 ann", "OK 2"]
 
     expect send("ann", "DROP peaks") == ["OK"]
-    expect send("ann", "LIST") == ["ROW genes track hg19 1", "OK 1"]
+    expect send("ann", "LIST") == ["ROW genes track hg19 1 ann", "OK 1"]
     load("ann", "peaks hg19", [])
   })
 }
@@ -310,7 +311,7 @@ test "an alignment is kept like a track, but can't stand in for one" {
   with_server(() => {
     sign_in("ann")
     align("ann", "lift hg19 hg38", ["chr1 0 5 chr1 10 15 +"])
-    expect send("ann", "LIST") == ["ROW lift alignment hg19 hg38 1", "OK 1"]
+    expect send("ann", "LIST") == ["ROW lift alignment hg19 hg38 1 ann", "OK 1"]
     expect send("ann", "SCAN lift") == ["ERR kind lift isn't a track"]
     expect send_rows("ann", "LOAD lift hg19", []) == [name_taken]
     expect send_rows("ann", "ALIGN loop hg19 hg19", ["chr1 0 5 chr1 10 15 +"])
@@ -407,5 +408,50 @@ test "SAVE keeps the rows that were already fetched too, and doesn't move the cu
     expect send("ann", "SAVE 2 u") == [no_cursor]
     expect send("ann", "SAVE 1 u") == ["OK 2"]
     expect send("ann", "FETCH 1") == ["ROW chr2 0 5 . .", "OK 1 done"]
+  })
+}
+
+// ## Sharing
+
+test "the laboratory can use what's committed, and only its author can remove it" {
+  with_server(() => {
+    for connection in ["ann", "bob"] { sign_in(connection) }
+    load("ann", "peaks hg38", ["chr1 12 30 p"])
+    align("ann", "lift hg19 hg38", ["chr1 0 5 chr1 10 15 +"])
+    load("ann", "secret hg38", [])
+    expect send("ann", "COMMIT peaks lab/peaks\nCOMMIT lift lab/lift\nDROP peaks")
+      == ["OK", "OK", "OK"]
+
+    load("bob", "peaks hg19", ["chr1 0 5 g"])
+    expect send("bob", "LIST") == [
+      "ROW peaks track hg19 1 bob",
+      "ROW lab/lift alignment hg19 hg38 1 ann",
+      "ROW lab/peaks track hg38 1 ann",
+      "OK 3",
+    ]
+    _ = send("bob", "SAVE {open("bob", "TRANSLATE peaks lab/lift")} lifted")
+    expect result_of("bob", "OVERLAP lifted lab/peaks") == ["chr1 10 15 g . chr1 12 30 p . 3"]
+
+    expect send("bob", "COMMIT secret lab/x") == ["ERR missing there's nothing named secret"]
+    expect send("bob", "COMMIT peaks lab/peaks") == [name_taken]
+    expect send("bob", "COMMIT peaks x") == ["ERR usage COMMIT NAME lab/NAME"]
+    expect send("bob", "DROP lab/peaks") == ["ERR forbidden someone else committed lab/peaks"]
+    expect send("ann", "DROP lab/peaks") == ["OK"]
+    expect send("bob", "SCAN lab/peaks") == ["ERR missing there's nothing named lab/peaks"]
+  })
+}
+
+test "when two researchers commit to one name at once, it holds the track of the one told OK" {
+  with_server(() => {
+    researchers = ["ann", "bob"]
+    for name in researchers {
+      sign_in(name)
+      load(name, "t hg38", ["chr1 0 5 {name}"])
+    }
+
+    replies = simulate(only: [], () => tasks.map(researchers, name => send(name, "COMMIT t lab/t")))
+    expect replies.sorted() == [[name_taken], ["OK"]]
+    winner = if replies[0] == ["OK"] { "ann" } else { "bob" }
+    expect result_of("ann", "SCAN lab/t") == ["chr1 0 5 {winner} ."]
   })
 }

@@ -8,3 +8,15 @@ pub type Name = Text where 1 <= it.size <= 64 and it.bytes.all(c => name_charact
 
 // The name of a chromosome or a feature. These come from other tools' files, so they allow more.
 pub type Label = Text where 1 <= it.size <= 100 and it.bytes.all(c => c is '!'..='~')
+
+pub const shared_prefix = "lab/"
+
+// Says which dataset a client means: one of their own, or one that the laboratory shares.
+pub type Reference = private(Name) | shared(Name)
+
+pub fn Reference.text(self) -> Text {
+  match self {
+    :private(name) => name
+    :shared(name) => "{shared_prefix}{name}"
+  }
+}

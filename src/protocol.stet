@@ -1,5 +1,5 @@
 // Parses the first line of a request. README.md describes the protocol.
-import ./names { Name }
+import ./names { Name, Reference }
 import ./refusal { Refusal }
 
 pub type CursorId = distinct Int
@@ -7,17 +7,18 @@ pub type RowCount = Int where it >= 1
 
 // A query, with the names of what it reads.
 pub type QueryRequest =
-  | scan(Name)
-  | overlap(Name, Name)
-  | subtract(Name, Name)
-  | upstream(Name, Name)
-  | translate(track: Name, alignment: Name)
+  | scan(Reference)
+  | overlap(Reference, Reference)
+  | subtract(Reference, Reference)
+  | upstream(Reference, Reference)
+  | translate(track: Reference, alignment: Reference)
 
 pub type Command =
   | load(name: Name, genome: Name)
   | align(name: Name, from: Name, to: Name)
   | list
-  | drop(Name)
+  | drop(Reference)
+  | commit(Name, shared_name: Name)
   | open(QueryRequest)
   | fetch(CursorId, count: RowCount?)
   | save(CursorId, name: Name)
@@ -29,6 +30,7 @@ table Verb  | word: Str   | arguments: Str    | has_rows: Bool {
   align     | "ALIGN"     | "NAME FROM TO"    | true
   list      | "LIST"      | ""                | false
   drop      | "DROP"      | "NAME"            | false
+  commit    | "COMMIT"    | "NAME lab/NAME"   | false
   scan      | "SCAN"      | "TRACK"           | false
   overlap   | "OVERLAP"   | "TRACK OTHER"     | false
   subtract  | "SUBTRACT"  | "TRACK OTHER"     | false
@@ -56,12 +58,16 @@ pub fn parse(line: Str) -> Command {
       :align(parse_name(name), parse_name(from), parse_name(to))
     }
     (:list, []) => :list
-    (:drop, [name]) => :drop(parse_name(name))
-    (:scan, [track]) => :open(:scan(parse_name(track)))
-    (:overlap, [track, other]) => :open(:overlap(parse_name(track), parse_name(other)))
-    (:subtract, [track, other]) => :open(:subtract(parse_name(track), parse_name(other)))
-    (:upstream, [genes, other]) => :open(:upstream(parse_name(genes), parse_name(other)))
-    (:translate, [track, blocks]) => :open(:translate(parse_name(track), parse_name(blocks)))
+    (:drop, [name]) => :drop(parse_reference(name))
+    (:commit, [name, target]) if parse_reference(target) is :shared(shared_name) => {
+      :commit(parse_name(name), shared_name)
+    }
+    (:scan, [track]) => :open(:scan(parse_reference(track)))
+    (:overlap, [track, other]) => :open(:overlap(parse_reference(track), parse_reference(other)))
+    (:subtract, [track, other]) => :open(:subtract(parse_reference(track), parse_reference(other)))
+    (:upstream, [genes, other]) => :open(:upstream(parse_reference(genes), parse_reference(other)))
+    (:translate, [track, blocks]) =>
+      :open(:translate(parse_reference(track), parse_reference(blocks)))
     (:fetch, [cursor]) => :fetch(parse_cursor(cursor), none)
     (:fetch, [cursor, count]) => :fetch(parse_cursor(cursor), parse_count(count))
     (:save, [cursor, name]) => :save(parse_cursor(cursor), parse_name(name))
@@ -80,6 +86,11 @@ fn find_verb(line: Str) -> Verb? {
 }
 
 fn parse_name(word: Str) -> Name { Name.of(word) else fail Refusal.bad_name }
+
+fn parse_reference(word: Str) -> Reference {
+  name = word.strip_prefix(names.shared_prefix) else return :private(parse_name(word))
+  :shared(parse_name(name))
+}
 
 fn parse_cursor(word: Str) -> CursorId { CursorId(word.to_int() else fail Refusal.no_cursor) }
 

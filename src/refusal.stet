@@ -11,6 +11,7 @@ pub type Refusal =
   | too_large(max_rows: Int)
   | exists
   | missing(name: Text)
+  | not_yours(name: Text)
   | not_a_track(name: Text)
   | not_an_alignment(name: Text)
   | same_genome
@@ -45,6 +46,7 @@ pub fn Refusal.describe(self) -> Text {
     :too_large(max_rows) => "large that's more than {max_rows} rows"
     :exists => "exists that name is taken"
     :missing(name) => "missing there's nothing named {name}"
+    :not_yours(name) => "forbidden someone else committed {name}"
     :not_a_track(name) => "kind {name} isn't a track"
     :not_an_alignment(name) => "kind {name} isn't an alignment"
     :same_genome => "genome an alignment goes between two different versions"

@@ -6,7 +6,7 @@ import ./alignment { Alignment }
 import ./cursor { Cursor }
 import ./dataset { Dataset }
 import ./genomes { Pair, Translation }
-import ./names { Name }
+import ./names { Name, Reference }
 import ./protocol { Command, CursorId, QueryRequest, RowCount }
 import ./query { Query }
 import ./refusal { Refusal, RowProblem }
@@ -14,7 +14,7 @@ import ./researcher { Researcher }
 import ./results { Results }
 import ./rows
 import ./saving
-import ./state { database, State }
+import ./state { database, Listing, State }
 import ./track { Track }
 import ./upload
 
@@ -44,6 +44,10 @@ pub fn Session.run(edit self, edit connection: listener.Connection, command: Com
     :list => @list(edit connection)
     :drop(name) => {
       database.change(rules.no_caller(), (state, _) => state.drop_dataset(@researcher, name))
+      "OK"
+    }
+    :commit(name, shared_name) => {
+      database.change(rules.no_caller(), (state, _) => state.commit(@researcher, name, shared_name))
       "OK"
     }
     :open(request) => @open(request)
@@ -78,7 +82,8 @@ fn Session.load<T: Copy + Owned>(
 fn Session.list(self, edit connection: listener.Connection) -> Text {
   listings = database.state().list(@researcher)
   lines = listings.map(listing => {
-    "ROW {listing.name} {listing.entry.kind.describe()} {listing.entry.size}\n"
+    Listing { reference, entry, owner } = listing
+    "ROW {reference.text()} {entry.kind.describe()} {entry.size} {owner}\n"
   })
 
   connection.send(lines.join(""))
@@ -110,7 +115,7 @@ fn Session.look_up(self, request: QueryRequest) -> Query {
   }
 }
 
-fn Session.pair(self, state: State, name: Name, other: Name) -> Pair {
+fn Session.pair(self, state: State, name: Reference, other: Reference) -> Pair {
   Pair(state.track(@researcher, name), state.track(@researcher, other))
 }
 

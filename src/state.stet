@@ -3,7 +3,7 @@ import server/saved_state
 import server/store
 import ./alignment { Alignment }
 import ./dataset { Dataset, Kind, Page }
-import ./names { Name }
+import ./names { Name, Reference }
 import ./refusal { Refusal }
 import ./researcher { Researcher }
 import ./track { Track }
@@ -17,11 +17,15 @@ pub type ContentsId = Int
 
 pub data Entry { kind: Kind, size: Int, contents: ContentsId }
 
+// It has the same contents as the private dataset that was committed, and may outlive that.
+data SharedEntry { author: Text, entry: Entry }
+
 // A dataset whose pages are still being saved.
 data Draft { name: Name, entry: Entry }
 
 pub type State {
   private: store.Table<(Text, Name), Entry> = store.Table(),    // by owner and name
+  shared: store.Table<Name, SharedEntry> = store.Table(),       // by name
   drafts: store.Table<Text, Draft> = store.Table(),             // by owner
   pages: store.Table<(ContentsId, Int), Page> = store.Table(),  // by contents and page number
   last_contents: ContentsId = 0,
@@ -30,49 +34,90 @@ pub type State {
 pub State is store.Tables
 
 pub State is saved_state.Stored {
-  fn rules(_before: State, _after: State, edit _tx: saved_state.Tx) {}
+  // This runs after every change, and nothing is saved if a rule is broken.
+  fn rules(before: State, after: State, edit tx: saved_state.Tx) {
+    none_replaced =
+      after.shared.all_changes(before.shared, (_, was, now) => { was is none or now is none })
+    tx.guard_rule("what's been committed is never overwritten", none_replaced)
+  }
 }
 
 pub const database = saved_state.Database<State>.new()
 
 // ## Finished datasets
 
-pub data Listing { name: Name, entry: Entry }
+pub data Listing { reference: Reference, entry: Entry, owner: Text }
 
-// All that a researcher can see, in order of name.
+// All that a researcher can see: their own datasets and then the shared ones, each by name.
 pub fn State.list(self, viewer: Researcher) -> List<Listing> {
-  @private.all().under(viewer.name).map(row => Listing { name: row.key().1, entry: row.value() })
+  own = @private.all().under(viewer.name).map(row => {
+    Listing { reference: :private(row.key().1), entry: row.value(), owner: viewer.name }
+  })
+
+  own + @shared.all().map(row => {
+    Listing { reference: :shared(row.key()), entry: row.value().entry, owner: row.value().author }
+  })
 }
 
-pub fn State.track(self, viewer: Researcher, name: Name) -> Track {
-  :track(track) = @dataset(viewer, name) else fail Refusal.not_a_track(name)
+pub fn State.track(self, viewer: Researcher, reference: Reference) -> Track {
+  :track(track) = @dataset(viewer, reference) else fail Refusal.not_a_track(reference.text())
   track
 }
 
-pub fn State.alignment(self, viewer: Researcher, name: Name) -> Alignment {
-  :alignment(alignment) = @dataset(viewer, name) else fail Refusal.not_an_alignment(name)
+pub fn State.alignment(self, viewer: Researcher, reference: Reference) -> Alignment {
+  :alignment(alignment) =
+    @dataset(viewer, reference) else fail Refusal.not_an_alignment(reference.text())
   alignment
 }
 
-fn State.dataset(self, viewer: Researcher, name: Name) -> Dataset {
-  entry = @private.get((viewer.name, name)) else fail Refusal.missing(name)
+fn State.dataset(self, viewer: Researcher, reference: Reference) -> Dataset {
+  entry = @entry(viewer, reference)
   dataset.restore(entry.kind, @pages.all().under(entry.contents).values())
 }
 
-pub fn State.drop_dataset(edit self, owner: Researcher, name: Name) {
-  entry = @private.get((owner.name, name)) else fail Refusal.missing(name)
-  @private.remove((owner.name, name))
-  @remove_pages(entry.contents)
+fn State.entry(self, viewer: Researcher, reference: Reference) -> Entry {
+  found = match reference {
+    :private(name) => @private.get((viewer.name, name))
+    :shared(name) => @shared.get(name)?.entry
+  }
+
+  found else fail Refusal.missing(reference.text())
 }
 
+pub fn State.commit(edit self, author: Researcher, name: Name, shared_name: Name) {
+  entry = @entry(author, :private(name))
+  if @shared.has(shared_name) { fail Refusal.exists }
+  @check_quota(author, new_rows: 0)
+  @shared.insert(shared_name, SharedEntry { author: author.name, entry })
+}
+
+pub fn State.drop_dataset(edit self, owner: Researcher, reference: Reference) {
+  contents = @entry(owner, reference).contents
+  match reference {
+    :private(name) => @private.remove((owner.name, name))
+    :shared(name) => {
+      if @shared.get(name)?.author != owner.name { fail Refusal.not_yours(reference.text()) }
+      @shared.remove(name)
+    }
+  }
+
+  // Only its owner can have given the same contents another name.
+  if not @entries_of(owner).any(entry => entry.contents == contents) { @remove_pages(contents) }
+}
+
+// What a researcher has loaded, saved or committed, and what they're saving now.
 fn State.entries_of(self, owner: Researcher) -> List<Entry> {
-  @private.all().under(owner.name).values()
+  var entries = @list(owner).filter(listing => listing.owner == owner.name).map(own => own.entry)
+  if @drafts.get(owner.name) is some(draft) { entries.push(draft.entry) }
+  entries
 }
 
+// Checks that there's room for one more name. Contents that have several names count once.
 fn State.check_quota(self, owner: Researcher, new_rows: Int) {
   entries = @entries_of(owner)
   if entries.size >= max_datasets { fail Refusal.over_quota(max_datasets, "names") }
-  if entries.sum(entry => entry.size) + new_rows > max_total_rows {
+  sizes = Map.of(entries, entry => (entry.contents, entry.size))
+  if sizes.values().sum() + new_rows > max_total_rows {
     fail Refusal.over_quota(max_total_rows, "rows")
   }
 }
@@ -88,8 +133,8 @@ pub fn State.begin_draft(
   size: Int,
 ) -> ContentsId {
   if @private.has((owner.name, name)) { fail Refusal.exists }
-  @check_quota(owner, size)
   @discard_draft(owner)
+  @check_quota(owner, new_rows: size)
   @last_contents += 1
   @drafts.insert(owner.name, Draft { name, entry: Entry { kind, size, contents: @last_contents } })
   @last_contents

@@ -29,7 +29,7 @@ test "a dropped track's pages are removed, and no others" {
   var state = State {}
   ann = researcher.named("ann")
   for name in ["t", "u"] { state.finish_draft(ann, state.add_draft(ann, name)) }
-  state.drop_dataset(ann, "t")
+  state.drop_dataset(ann, :private("t"))
   expect state.pages.all().keys() == [(2, 0), (2, 1)]
 }
 
@@ -41,7 +41,7 @@ test "a researcher's quota of rows is their own, and dropping a track frees it" 
   state.finish_draft(ann, state.begin_draft(ann, "t", :track("hg38"), 1))
 
   _ = state.begin_draft(researcher.named("bob"), "t", :track("hg38"), 2)
-  state.drop_dataset(ann, "most")
+  state.drop_dataset(ann, :private("most"))
   _ = state.begin_draft(ann, "u", :track("hg38"), 2)
 }
 
@@ -50,4 +50,32 @@ test "a researcher may keep a thousand names" {
   ann = researcher.named("ann")
   for n in 0..1_000 { state.finish_draft(ann, state.add_draft(ann, "t{n}")) }
   expect state.add_draft(ann, "extra") fails :over_quota(1_000, "names")
+  expect state.commit(ann, "t0", "extra") fails :over_quota(1_000, "names")
+}
+
+test "committed pages are kept until their last name is dropped" {
+  var state = State {}
+  ann = researcher.named("ann")
+  state.finish_draft(ann, state.add_draft(ann, "t"))
+  for name in ["one", "two"] { state.commit(ann, "t", name) }
+
+  var names: List<Reference> = [:private("t"), :shared("one"), :shared("two")]
+  while not names.is_empty() {
+    expect state.pages.size() == 2
+    state.drop_dataset(ann, names.remove(each(0..names.size)))
+  }
+
+  expect state.pages.size() == 0
+}
+
+test "committed rows count once toward their author's quota, even without the private name" {
+  var state = State {}
+  ann = researcher.named("ann")
+  state.finish_draft(ann, state.begin_draft(ann, "most", :track("hg38"), 19_999_999))
+  state.commit(ann, "most", "most")
+  _ = state.begin_draft(ann, "t", :track("hg38"), 1)
+
+  state.drop_dataset(ann, :private("most"))
+  expect state.begin_draft(ann, "t", :track("hg38"), 2) fails :over_quota(20_000_000, "rows")
+  _ = state.begin_draft(researcher.named("bob"), "t", :track("hg38"), 2)
 }
