@@ -1,0 +1,156 @@
+// Compares each query, from the rows that are loaded to the rows that are fetched, with a model
+// that looks at one position at a time. The model calls none of the program's code.
+import ./alignment { Alignment }
+import ./cursor { Cursor }
+import ./rows
+
+// The genome is tiny, so that stretches often touch, overlap and tie.
+type Start = Int where 0 <= it <= 15
+type Length = Int where 1 <= it <= 8
+type Chromosome = a | b
+
+table Sign | symbol: Str {
+  plus     | "+"
+  minus    | "-"
+  dot      | "."
+}
+
+data Stretch { chromosome: Chromosome, start: Start, length: Length, sign: Sign }
+
+data Match { source: Stretch, chromosome: Chromosome, start: Start, is_reversed: Bool }
+
+fn Stretch.end(self) -> Int { @start + @length }
+
+fn Stretch.positions(self) -> List<Int> { List.filled_by(@length, step => @start + step) }
+
+fn Stretch.covers(self, chromosome: Chromosome, position: Int) -> Bool {
+  @chromosome == chromosome and @positions().has(position)
+}
+
+fn Stretch.line(self) -> Text { "{@chromosome.name} {@start} {@end()} x {@sign.symbol}" }
+
+fn Match.line(self) -> Text {
+  from = "{@source.chromosome.name} {@source.start} {@source.end()}"
+  direction = if @is_reversed { "-" } else { "+" }
+  "{from} {@chromosome.name} {@start} {@start + @source.length} {direction}"
+}
+
+fn track_of(stretches: [Stretch]) -> Track {
+  Track("old", stretches.map(stretch => rows.parse_feature(stretch.line())))
+}
+
+fn pair_of(subjects: [Stretch], others: [Stretch]) -> Pair {
+  Pair(track_of(subjects), track_of(others))
+}
+
+// Returns the query's rows, sorted as text.
+fn run(query: Query) -> List<Text> {
+  var cursor = Cursor(query), lines = List<Text>()
+  while cursor.next_row() is some(row) { lines.push(rows.format_row(row)) }
+  lines.sorted()
+}
+
+test "OVERLAP agrees with the model" (subjects: List<Stretch>, others: List<Stretch>) {
+  var expected = List<Text>()
+  for subject in subjects {
+    for other in others {
+      common = subject.positions().count(position => other.covers(subject.chromosome, position))
+      if common > 0 { expected.push("{subject.line()} {other.line()} {common}") }
+    }
+  }
+
+  expect run(:overlap(pair_of(subjects, others))) == expected.sorted()
+}
+
+test "SUBTRACT agrees with the model" (subjects: List<Stretch>, others: List<Stretch>) {
+  var expected = List<Text>()
+  for subject in subjects {
+    left = subject.positions().filter(position => {
+      not others.any(other => other.covers(subject.chromosome, position))
+    })
+
+    for start in left.filter(position => not left.has(position - 1)) {
+      var end = start
+      while left.has(end) { end += 1 }
+      expected.push("{subject.line()} {start} {end}")
+    }
+  }
+
+  expect run(:subtract(pair_of(subjects, others))) == expected.sorted()
+}
+
+// Walks away from the gene until it meets something that doesn't overlap the gene.
+fn upstream_lines(gene: Stretch, others: [Stretch]) -> List<Text> {
+  if gene.sign is :dot { return ["{gene.line()} unstranded"] }
+  apart = others.filter(other => not gene.positions().any(at => other.covers(gene.chromosome, at)))
+  for distance in 0..30 {
+    position = if gene.sign is :plus { gene.start - 1 - distance } else { gene.end() + distance }
+    met = apart.filter(other => other.covers(gene.chromosome, position))
+    if not met.is_empty() {
+      return met.map(other => "{gene.line()} nearest {other.line()} {distance}")
+    }
+  }
+
+  ["{gene.line()} none"]
+}
+
+test "UPSTREAM agrees with the model" (genes: List<Stretch>, others: List<Stretch>) {
+  expected = genes.flat_map(gene => upstream_lines(gene, others))
+  expect run(:upstream(pair_of(genes, others))) == expected.sorted()
+}
+
+data Place { chromosome: Chromosome, position: Int, is_reversed: Bool }
+
+// All the different places that a position is sent to.
+fn places_of(chromosome: Chromosome, position: Int, matches: [Match]) -> List<Place> {
+  var places = List<Place>()
+  for each_match in matches {
+    Match { source, chromosome: new_chromosome, start, is_reversed } = each_match
+    if not source.covers(chromosome, position) { continue }
+    var targets = List.filled_by(source.length, step => start + step)
+    if is_reversed { targets.reverse() }
+    target = targets[position - source.start]
+    places.push_unique(Place { chromosome: new_chromosome, position: target, is_reversed })
+  }
+
+  places
+}
+
+// Whether two neighboring positions belong to the same piece.
+fn stay_together(first: [Place], second: [Place]) -> Bool {
+  ([one], [next]) = (first, second) else return min(first.size, 2) == min(second.size, 2)
+  next == Place { ..one, position: one.position + if one.is_reversed { -1 } else { 1 } }
+}
+
+fn fate_words(feature: Stretch, first: [Place], last: [Place]) -> Text {
+  if first.is_empty() { return "lost" }
+  ([from], [to]) = (first, last) else return "ambiguous"
+  low = min(from.position, to.position)
+  high = max(from.position, to.position)
+  place = "mapped {from.chromosome.name} {low} {high + 1} x"
+  match (from.is_reversed, feature.sign) {
+    (false, sign) => "{place} {sign.symbol} forward"
+    (true, :plus) => "{place} - reversed"
+    (true, :minus) => "{place} + reversed"
+    (true, :dot) => "{place} . reversed"
+  }
+}
+
+fn translation_lines(feature: Stretch, matches: [Match]) -> List<Text> {
+  places = feature.positions().map(position => places_of(feature.chromosome, position, matches))
+  var pieces = List<Text>(), first = 0
+  for next in 1..=places.size {
+    if next < places.size and stay_together(places[next - 1], places[next]) { continue }
+    fate = fate_words(feature, places[first], places[next - 1])
+    pieces.push("{feature.start + first} {feature.start + next} {fate}")
+    first = next
+  }
+
+  List.filled_by(pieces.size, at => "{feature.line()} {at + 1}/{pieces.size} {pieces[at]}")
+}
+
+test "TRANSLATE agrees with the model" (features: List<Stretch>, matches: List<Match>) {
+  alignment = Alignment("old", "new", matches.map(one => rows.parse_block(one.line())))
+  expected = features.flat_map(feature => translation_lines(feature, matches))
+  expect run(:translate(Translation(track_of(features), alignment))) == expected.sorted()
+}
