@@ -1,6 +1,8 @@
 // These tests run the real main on a simulated network, disk and clock.
 import tasks
-import server/scenarios { checkpoint, close, power_loss, send_sigterm, start, write_bytes }
+import server/scenarios {
+  checkpoint, close, power_loss, send_sigterm, set_disk_fault, start, write_bytes,
+}
 
 with scenarios
 
@@ -122,6 +124,18 @@ test "a load that's cut off saves nothing" {
     expect send("ann-1", "LOAD t hg38\nchr1 0 5") == []
     close("ann-1")
     load("ann-2", "t hg38", [])
+  })
+}
+
+test "a stalled load holds up its owner's next one, and nobody else's" {
+  with_server(() => {
+    for connection in ["ann-1", "ann-2", "bob"] { sign_in(connection) }
+    expect send("ann-1", "LOAD t hg38\nchr1 0 5") == []
+    expect send_rows("ann-2", "LOAD u hg38", []) == []
+    load("bob", "t hg38", [])
+
+    expect send("ann-1", "END") == ["OK 1"]
+    expect write_bytes("ann-2", "", 1s).bytes() == "OK 0\n"
   })
 }
 
@@ -453,5 +467,56 @@ test "when two researchers commit to one name at once, it holds the track of the
     expect replies.sorted() == [[name_taken], ["OK"]]
     winner = if replies[0] == ["OK"] { "ann" } else { "bob" }
     expect result_of("ann", "SCAN lab/t") == ["chr1 0 5 {winner} ."]
+  })
+}
+
+// ## Failures
+
+test "a load that the disk has no room for is refused, and works once there's room" {
+  with_server(() => {
+    sign_in("ann")
+    set_disk_fault(:full)
+    expect send_rows("ann", "LOAD t hg38", ["chr1 0 5"])
+      == ["ERR unsaved the server can't save now, and nothing was changed"]
+    expect send("ann", "LIST") == ["OK 0"]
+
+    set_disk_fault(:ok)
+    load("ann", "t hg38", ["chr1 0 5"])
+  })
+}
+
+// These run many times, each with a different fault inside `simulate`: a crash, a power loss, a
+// full disk or a failed sync, at each write and sync in turn.
+test "whatever fails, a track is saved whole or not at all, and a confirmed one is kept" {
+  with_server(() => {
+    rows: List<Text> = ["chr1 0 5 a +", "chr2 0 5 b -"]
+    sign_in("ann")
+    reply = simulate(() => send_rows("ann", "LOAD t hg38", rows))
+
+    sign_in("ann-again")
+    if send("ann-again", "LIST") == ["OK 0"] {
+      expect reply != ["OK 2"]
+      load("ann-again", "t hg38", rows)
+    } else {
+      expect not reply.any(line => line.starts_with("ERR unsaved"))
+    }
+
+    expect result_of("ann-again", "SCAN t") == rows
+  })
+}
+
+test "whatever fails, a confirmed commit outlives the private track" {
+  with_server(() => {
+    sign_in("ann")
+    load("ann", "t hg38", ["chr1 0 5 a +"])
+    was_confirmed = simulate(() => {
+      is_committed = send("ann", "COMMIT t lab/t") == ["OK"]
+      if is_committed { _ = send("ann", "DROP t") }
+      is_committed
+    })
+
+    sign_in("ann-again")
+    kept = if was_confirmed { "lab/t" } else { "t" }
+    expect result_of("ann-again", "SCAN {kept}") == ["chr1 0 5 a +"]
   })
 }
