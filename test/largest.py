@@ -1,0 +1,118 @@
+#!/usr/bin/env python3
+"""Runs the largest track and alignment through each command of the built server.
+
+PROGRAM and PORT come from the environment. With --long-names, every name is as long as it may be.
+"""
+import os
+import socket
+import subprocess
+import sys
+import time
+
+ROWS = 2_000_000
+PADDING = 100 if "--long-names" in sys.argv else 0
+OLD, NEW, NAME = (word.ljust(PADDING, "x") for word in ("chr1", "chr2", "peak"))
+PORT = int(os.environ["PORT"])
+
+
+def token(researcher):
+    return f"{researcher}-0123456789abcdef"
+
+
+def start_server():
+    server = subprocess.Popen(
+        [os.environ["PROGRAM"], "--listen", f"127.0.0.1:{PORT}", "--data", "data"],
+        env={**os.environ, "TOKENS": f"ann:{token('ann')},bob:{token('bob')}"},
+        stdout=subprocess.PIPE,
+    )
+    assert server.stdout.readline().startswith(b"listening"), "the server didn't start"
+    return server
+
+
+class Client:
+    def __init__(self, researcher):
+        self.socket = socket.create_connection(("127.0.0.1", PORT), timeout=120)
+        self.replies = self.socket.makefile("rb")
+        self.expect(f"AUTH {token(researcher)}", "OK")
+
+    def send(self, request, rows=None):
+        body = b"" if rows is None else rows + b"END\n"
+        self.socket.sendall(request.encode() + b"\n" + body)
+
+    def receive(self):
+        """Returns a reply's last row, and its last line."""
+        last_row = b""
+        while (line := self.replies.readline()).startswith(b"ROW"):
+            last_row = line
+        return last_row.decode().strip(), line.decode().strip()
+
+    def expect(self, request, reply, rows=None, last_row=None):
+        began = time.monotonic()
+        self.send(request, rows)
+        row, line = self.receive()
+        print(f"{time.monotonic() - began:5.1f} s  {request}", flush=True)
+        assert line == reply, f"{request} gave {line!r}"
+        assert last_row is None or row == f"ROW {last_row}", f"{request} ended with {row!r}"
+
+    def query(self, query, row_count, last_row):
+        self.send(query)
+        cursor = self.receive()[1].removeprefix("OK ")
+        self.expect(f"FETCH {cursor}", f"OK {row_count} done", last_row=last_row)
+        return cursor
+
+
+def feature(start, end):
+    return f"{OLD} {start} {end} {NAME} +"
+
+
+# There's a peak of 6 positions every 10, and a block that reverses the first 3 of each. They're
+# all on one chromosome, and are sent out of order.
+starts = [10 * (n * 7_919 % ROWS) for n in range(ROWS)]
+peaks = "".join(f"{OLD} {at} {at + 6} {NAME} +\n" for at in starts).encode()
+blocks = "".join(f"{OLD} {at} {at + 3} {NEW} {at} {at + 3} -\n" for at in starts).encode()
+end = 10 * ROWS
+last_peak = feature(end - 10, end - 4)
+whole = feature(0, end)
+too_large = f"ERR large that's more than {ROWS} rows"
+
+
+def run_every_command():
+    ann = Client("ann")
+    ann.expect("LOAD peaks old", too_large, peaks + b"chr1 0 1\n")
+    ann.expect("LOAD peaks old", f"OK {ROWS}", peaks)
+    ann.expect("ALIGN lift old new", f"OK {ROWS}", blocks)
+    ann.expect("LOAD whole old", "OK 1", f"{whole}\n".encode())
+
+    ann.query("OVERLAP peaks peaks", ROWS, f"{last_peak} {last_peak} 6")
+    ann.query("SUBTRACT whole peaks", ROWS, f"{whole} {end - 4} {end}")
+    ann.query("UPSTREAM peaks peaks", ROWS, f"{last_peak} nearest {feature(end - 20, end - 14)} 4")
+    cursor = ann.query("TRANSLATE peaks lift", 2 * ROWS, f"{last_peak} 2/2 {end - 7} {end - 4} lost")
+
+    # Others are served during a long request.
+    ann.send(f"SAVE {cursor} lifted")
+    for bob in [Client("bob") for _ in range(5)]:
+        bob.expect("LIST", "OK 0")
+    assert ann.receive()[1] == f"OK {ROWS} mapped={3 * ROWS} ambiguous=0 lost={3 * ROWS}"
+    ann.expect("COMMIT lifted lab/lifted", "OK")
+    for name in ["peaks", "lift", "whole", "lifted"]:
+        ann.expect(f"DROP {name}", "OK")
+
+
+def check_what_was_kept():
+    bob = Client("bob")
+    bob.expect("LIST", "OK 1", last_row=f"lab/lifted track new {ROWS} ann")
+    bob.query("SCAN lab/lifted", ROWS, f"{NEW} {end - 10} {end - 7} {NAME} -")
+
+
+server = start_server()
+try:
+    run_every_command()
+    server.kill()
+    server.wait()
+
+    server = start_server()
+    check_what_was_kept()
+    server.terminate()
+    assert server.wait(timeout=20) == 0, "the server didn't stop cleanly"
+finally:
+    server.kill()
