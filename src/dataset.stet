@@ -33,8 +33,8 @@ pub fn Dataset.size(self) -> Int {
 
 pub fn Dataset.pages(self) -> List<Page> {
   match self {
-    :track(track) => track.features.pages.map(page => Page.features(page))
-    :alignment(alignment) => alignment.blocks.pages.map(page => Page.blocks(page))
+    :track(track) => track.features.to_pages().map(page => Page.features(page))
+    :alignment(alignment) => alignment.blocks.to_pages().map(page => Page.blocks(page))
   }
 }
 

@@ -98,6 +98,15 @@ def run_every_command():
         ann.expect(f"DROP {name}", "OK")
 
 
+def run_many_chromosomes():
+    """A draft assembly has a great many, and each has to be quick."""
+    bob = Client("bob")
+    contigs = "".join(f"contig{n} 0 5\n" for n in range(ROWS)).encode()
+    bob.expect("LOAD contigs draft", f"OK {ROWS}", contigs)
+    bob.query("OVERLAP contigs contigs", ROWS, "contig999999 0 5 . . contig999999 0 5 . . 5")
+    bob.expect("DROP contigs", "OK")
+
+
 def check_what_was_kept():
     bob = Client("bob")
     bob.expect("LIST", "OK 1", last_row=f"lab/lifted track new {ROWS} ann")
@@ -107,6 +116,7 @@ def check_what_was_kept():
 server = start_server()
 try:
     run_every_command()
+    run_many_chromosomes()
     server.kill()
     server.wait()
 
