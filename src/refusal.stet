@@ -20,6 +20,7 @@ pub type Refusal =
   | wrong_source(track: Text, alignment: Text)
   | no_cursor
   | too_many_cursors(max: Int)
+  | full
   | busy
 
 pub table RowProblem | message: Str {
@@ -55,6 +56,7 @@ pub fn Refusal.describe(self) -> Text {
     :wrong_source(track, from) => "genome the track is on {track}, but the alignment is from {from}"
     :no_cursor => "cursor this connection has no such cursor"
     :too_many_cursors(max) => "cursors a connection may have {max} open cursors"
+    :full => "full the server doesn't have the memory for that"
     :busy => "busy try again later"
   }
 }

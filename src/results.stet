@@ -1,7 +1,7 @@
 // Turns a query's result into features, so that it can be saved as a track.
 import ./cursor { Cursor }
 import ./query { Query, Row }
-import ./refusal { Refusal }
+import ./room
 import ./track { Feature }
 
 // Numbers of positions, over all the features of a translation.
@@ -15,7 +15,7 @@ pub fn collect(query: Query, max_features: Int) -> Results {
   while cursor.next_row() is some(row) {
     results.tally.count(row)
     feature = feature_of(row) else continue
-    if results.features.size >= max_features { fail Refusal.too_large(max_features) }
+    room.check_for_row(results.features.size, max_features)
     results.features.push(feature)
   }
 

@@ -1,3 +1,4 @@
+import ./refusal { Refusal }
 import ./span { Span }
 import ./track { Track }
 

@@ -1,6 +1,7 @@
 // Reads the rows that follow a request, up to the line END.
 import server/listener
 import ./refusal { Refusal, RowProblem }
+import ./room
 
 pub const max_line_size = 4_096
 
@@ -14,7 +15,7 @@ pub fn read_rows<T: Owned>(
   while next_line(edit connection) is some(line) {
     line_number += 1
     if line.is_empty() or line.starts_with("#") { continue }
-    if rows.size >= max_rows { refuse(edit connection, :too_large(max_rows)) }
+    room.check_for_row(rows.size, max_rows) catch refusal { refuse(edit connection, refusal) }
     row = parse(line) catch problem { refuse(edit connection, :bad_row(line_number, problem)) }
     rows.push(row)
   }

@@ -1,0 +1,53 @@
+"""Starts the built server and talks to it. PROGRAM and PORT come from the environment."""
+import os
+import socket
+import subprocess
+import time
+
+PORT = int(os.environ["PORT"])
+
+
+def token(researcher):
+    return f"{researcher}-0123456789abcdef"
+
+
+def start_server(**settings):
+    server = subprocess.Popen(
+        [os.environ["PROGRAM"], "--listen", f"127.0.0.1:{PORT}", "--data", "data"],
+        env={**os.environ, **settings, "TOKENS": f"ann:{token('ann')},bob:{token('bob')}"},
+        stdout=subprocess.PIPE,
+    )
+    assert server.stdout.readline().startswith(b"listening"), "the server didn't start"
+    return server
+
+
+class Client:
+    def __init__(self, researcher):
+        self.socket = socket.create_connection(("127.0.0.1", PORT), timeout=120)
+        self.replies = self.socket.makefile("rb")
+        self.expect(f"AUTH {token(researcher)}", "OK")
+
+    def send(self, request, rows=None):
+        body = b"" if rows is None else rows + b"END\n"
+        self.socket.sendall(request.encode() + b"\n" + body)
+
+    def receive(self):
+        """Returns a reply's last row, and its last line."""
+        last_row = b""
+        while (line := self.replies.readline()).startswith(b"ROW"):
+            last_row = line
+        return last_row.decode().strip(), line.decode().strip()
+
+    def expect(self, request, reply, rows=None, last_row=None):
+        began = time.monotonic()
+        self.send(request, rows)
+        row, line = self.receive()
+        print(f"{time.monotonic() - began:5.1f} s  {request}", flush=True)
+        assert line == reply, f"{request} gave {line!r}"
+        assert last_row is None or row == f"ROW {last_row}", f"{request} ended with {row!r}"
+
+    def query(self, query, row_count, last_row):
+        self.send(query)
+        cursor = self.receive()[1].removeprefix("OK ")
+        self.expect(f"FETCH {cursor}", f"OK {row_count} done", last_row=last_row)
+        return cursor
