@@ -81,6 +81,15 @@ test "QUIT, an unknown command and an overlong line each end the connection" {
   })
 }
 
+test "a researcher can leave blank lines between requests, and think for most of an hour" {
+  with_server(() => {
+    sign_in("ann")
+    expect send("ann", "\nLIST\r\n \nLIST") == ["OK 0", "OK 0"]
+    scenarios.wait(55m)
+    expect send("ann", "LIST") == ["OK 0"]
+  })
+}
+
 test "a shutdown doesn't wait for an idle client" {
   with_server(() => {
     sign_in("ann")

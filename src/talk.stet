@@ -76,8 +76,11 @@ fn read_command(edit connection: listener.Connection) -> Command {
 }
 
 fn read_request_line(edit connection: listener.Connection) -> Text {
-  connection.mark_idle()  // A shutdown doesn't wait for a connection that is between requests.
-  connection.read_line(max_line_size).utf8_lossy()
+  loop {
+    connection.mark_idle()  // A shutdown doesn't wait for a connection that is between requests.
+    line = connection.read_line(max_line_size).utf8_lossy()
+    if not line.is_blank() { return line }
+  }
 }
 
 fn report_failed_save(failure: error.Error) -> Text {
