@@ -88,17 +88,14 @@ pub fn Chart.new(blocks: [Block]) -> Chart {
 
   var pieces = List<Piece>(), front = Front {}
   for at, block in blocks {
-    invariant is_front(front, blocks, at)
-    invariant tile(pieces, 0, end_of(pieces)) and are_right(pieces, blocks)
-    invariant end_of(pieces) == if at == 0 { 0 } else { blocks[at - 1].span.start }
+    // The chart is finished up to the latest block's start, since no later block can affect that.
+    invariant tile(pieces, 0, if at == 0 { 0 } else { blocks[at - 1].span.start })
+    invariant are_right(pieces, blocks) and is_front(front, blocks, at)
 
-    prove every earlier in 0..at { blocks[earlier].span.start <= blocks[at - 1].span.start }
-    prove every later in at..blocks.size { block.span.start <= blocks[later].span.start }
     advance(edit pieces, blocks, front, at, block.span.start)
     front.join(blocks, at)
   }
 
-  prove every at in 0..blocks.size { blocks[at].span.start <= blocks[blocks.size - 1].span.start }
   advance(edit pieces, blocks, front, blocks.size, max_position)
   Chart { pieces, blocks: proof_only(blocks) }
 }

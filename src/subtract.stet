@@ -30,7 +30,6 @@ pub fn Gaps.new(covered: [Span]) -> Gaps {
       any_holds(gaps, position) == not any_holds(covered, position)
     }
 
-    prove every later in at..covered.size { next.start <= covered[later].start }
     if reached < next.start { gaps.push(Span { start: reached, end: next.start }) }
     reached = max(reached, next.end)
   }
