@@ -17,3 +17,18 @@ SPEC.md is a short brief, so these were decided here.
 5. Subtraction leaves exactly the positions that the other track doesn't cover.
 6. Nobody else can see or change my private tracks, or remove what I've shared.
 7. A track is saved whole or not at all, and once I'm told that it's saved, a crash doesn't lose it.
+
+## Other rules
+- A track's, an alignment's or a genome's name is 1 to 64 letters, digits, dots, dashes and underscores. A chromosome's or a feature's is 1 to 100 printable ASCII characters. All are compared exactly, so `chr1` isn't `1`, and `hg38` isn't `GRCh38`.
+- A position is at most 1,000,000,000,000. The server doesn't know chromosomes' lengths, and none is circular. A stretch with no positions is refused.
+- One bad row refuses the whole load, and the reply gives its line, counted from the one after the request. Blank lines, and rows that begin with `#`, are skipped. Repeated rows are kept.
+- A name that's in use is never replaced. Drop it first.
+- Only UPSTREAM's genes have their strand taken into account. A distance is the number of positions between the two features.
+- An alignment works in one direction, and its two versions have to differ.
+- Blocks that continue each other exactly don't split a feature.
+- A cursor belongs to its connection, and keeps reading what it was opened on, even if that's dropped. It stays open after its last row, so that it can still be saved.
+- SAVE makes a feature of each row without merging them, so a feature that's upstream of two genes is saved twice. A result that's too large is refused whole.
+- A commit takes one of its author's 1,000 names, but its rows aren't counted a second time.
+- A researcher's loads and saves take turns. One that waits 5 minutes for its turn gets `ERR busy`.
+- The connection is closed after a failed sign-in, an unknown command or a line of over 4,096 bytes. It's also closed after 30 seconds of silence before signing in, an hour of it between requests or a minute within one, and if one request takes 15 minutes to arrive.
+- A connection whose cursors take over 2 GiB, or more memory than the server has left, is reset without a reply.

@@ -1,3 +1,97 @@
 # Genome interval query server
 
-A TCP server that joins genome annotations by overlap or proximity, and translates them between reference versions. SPEC.md has the brief.
+A TCP server that joins genome annotations by overlap or proximity, and translates them between reference versions, reporting every piece that splits or fails to map. Researchers load private tracks, read results through cursors, and commit the useful ones for the laboratory.
+
+## Running it
+Give each researcher a random token of at least 16 bytes.
+
+    stet build
+    export ANN=$(od -An -N16 -tx1 /dev/urandom | tr -d ' ')
+    TOKENS="ann:$ANN" tmp/main --listen 127.0.0.1:7700 --data data &
+
+`TOKENS` is a list of `name:token` pairs with commas between them. Connections aren't encrypted, so use a tunnel on a network that you don't trust. Once it's listening, try this in bash:
+
+    exec 3<> /dev/tcp/127.0.0.1/7700
+    cat >&3 << EOF
+    AUTH $ANN
+    LOAD genes hg19
+    chr1 150 350 abc +
+    END
+    ALIGN lift hg19 hg38
+    chr1 100 200 chr1 1100 1200 +
+    chr1 300 400 chr7 500 600 -
+    END
+    TRANSLATE genes lift
+    FETCH 1
+    SAVE 1 lifted
+    COMMIT lifted lab/genes
+    QUIT
+    EOF
+    cat <&3
+
+It prints:
+
+    OK
+    OK 1
+    OK 2
+    OK 1
+    ROW chr1 150 350 abc + 1/3 150 200 mapped chr1 1150 1200 abc + forward
+    ROW chr1 150 350 abc + 2/3 200 300 lost
+    ROW chr1 150 350 abc + 3/3 300 350 mapped chr7 550 600 abc - reversed
+    OK 3 done
+    OK 2 mapped=100 ambiguous=0 lost=100
+    OK
+    OK
+
+## The protocol
+A request is a line of words. Its reply is any number of `ROW` lines, and then `OK …` or `ERR CODE explanation`. Positions count from 0 and a stretch excludes its end, as in BED, so `10 20` and `20 30` touch but don't overlap. A name that begins with `lab/` is shared, and any other is private.
+
+| Request | What it does | After `OK` |
+|-|-|-|
+| `AUTH TOKEN` | Signs in. It has to come first | |
+| `LOAD NAME GENOME` | Saves the features that follow, up to a line `END` | their number |
+| `ALIGN NAME FROM TO` | Saves the blocks that follow, up to a line `END` | their number |
+| `LIST` | Sends `NAME track GENOME ROWS OWNER` or `NAME alignment FROM TO ROWS OWNER` for each | their number |
+| a query, below | Opens a cursor | its number |
+| `FETCH CURSOR [COUNT]` | Sends the next rows, or all that are left | their number, and `more` or `done` |
+| `SAVE CURSOR NAME` | Saves the whole result as a private track | its size, and a translation's totals of positions |
+| `CLOSE CURSOR` | Closes a cursor | |
+| `COMMIT NAME lab/NAME` | Shares a private track or alignment | |
+| `DROP NAME` | Removes something that you loaded, saved or committed | |
+| `QUIT` | Ends the connection | |
+
+A feature is `CHROMOSOME START END [NAME [STRAND]]`, where a strand is `+`, `-` or `.`. For a BED file, `cut -f1-4,6` gives that. A block is `CHROMOSOME START END NEW_CHROMOSOME NEW_START NEW_END DIRECTION`, where `-` marks a reversed section. Both of its stretches are numbered along the forward strand, and have the same length.
+
+A query goes through its first track in order of chromosome, start and end. Each row begins with the five words of a feature from that track.
+
+| Query | The rest of each row | What `SAVE` keeps of a row |
+|-|-|-|
+| `SCAN TRACK` | | the feature |
+| `OVERLAP TRACK OTHER` | a feature that overlaps it, and how many positions they share | the shared part |
+| `SUBTRACT TRACK OTHER` | `START END` of a part that the other track doesn't cover | that part |
+| `UPSTREAM GENES OTHER` | `nearest FEATURE DISTANCE`, once for each tie, or `none`, or `unstranded` | the nearest feature |
+| `TRANSLATE TRACK ALIGNMENT` | `PIECE/PIECES START END`, and then `mapped FEATURE forward`, `mapped FEATURE reversed`, `ambiguous` or `lost` | a mapped piece, on the new version |
+
+A request that gets `ERR` changes nothing, except that after `ERR unsure`, or no reply, it may have been saved whole. `LIST` will tell.
+
+## Limits
+A track or an alignment has up to 2,000,000 rows, and a researcher may keep 1,000 names and 20,000,000 rows. A connection may have 32 cursors. A fetched result can be of any size. Tracks are held in memory as well as on disk, at about 150 MB for a million features. The largest takes about 5 seconds to load and 1 or 2 to query. If its rows are all on one chromosome, a query can hold up other clients for most of a second.
+
+## What's proved
+These are about the functions that answer for one feature, given the other stretches on its chromosome.
+- Two stretches overlap exactly when they share a position, so touching never counts. The search finds each overlapping stretch once, and no others.
+- Subtraction leaves exactly the positions that nothing covers, each once.
+- The upstream search finds exactly the nearest stretches on the side that the gene's direction says, and none that overlaps the gene.
+- A translation puts every position of a feature in exactly one piece. The piece is lost if no block holds the position, ambiguous if two disagree about it, and otherwise mapped as its blocks say. A block's positions keep their order, or are mirrored if it's reversed.
+
+The pair of tracks that a comparison takes is always on one genome version, and the alignment that a translation takes is always from its track's version.
+
+## What's checked at run time, or only tested
+Every change is checked not to overwrite something that was committed.
+
+The rest is only tested:
+- Reading and writing rows, picking out a chromosome, cursors, and turning a reversed piece's strand around. Each query is compared with a model that looks at one position at a time.
+- What `SAVE` keeps, its totals, and the version that it gives the new track.
+- Sign-in, privacy and quotas.
+- That a save is whole or absent, and is kept once it's confirmed, under simulated crashes and disk faults.
+- The largest sizes and a shortage of memory, by the scripts in test/ and slow/.
