@@ -12,7 +12,15 @@ pub type UpstreamIndex { pub readonly spans: List<Span>, by_end: List<Int>, by_s
 spec fn is_ranking(ranking: [Int], spans: [Span], direction: Direction) -> Bool {
   (every at in ranking { 0 <= at < spans.size })
     and (every at in 0..spans.size { ranking.has(at) })
-    and ranking.sorted((a, b) => exit(spans[a], direction) < exit(spans[b], direction))
+    and every later in 0..ranking.size {
+      every earlier in 0..later { precedes(spans, direction, ranking[earlier], ranking[later]) }
+    }
+}
+
+// Spans that tie stay in the order of their indexes, so no index precedes itself.
+spec fn precedes(spans: [Span], direction: Direction, one: Int, other: Int) -> Bool {
+  exit(spans[one], direction) < exit(spans[other], direction)
+    or (exit(spans[one], direction) == exit(spans[other], direction) and one < other)
 }
 
 // Where a walk in this direction enters a span, and where it leaves. Both grow as the walk goes on.
@@ -68,6 +76,9 @@ spec fn is_nearest(spans: [Span], at: Int, gene: Span, direction: Direction) -> 
 pub fn UpstreamIndex.nearest(self, gene: Span, direction: Direction) -> List<Int> {
   // **Upstream.** A span is found exactly when it's upstream, and nothing upstream is nearer.
   claim every at: Int { result.has(at) == is_nearest(@spans, at, gene, direction) }
+
+  // A tie is reported once, and ties come in the order of the spans.
+  claim result.strictly_sorted((one, other) => one < other)
 
   ranking = if direction is :plus { @by_end[..] } else { @by_start[..] }
   end = ranking.partition_point(at => exit(@spans[at], direction) <= entry(gene, direction))
