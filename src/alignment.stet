@@ -1,4 +1,5 @@
 // An alignment says where stretches of one genome version lie in another.
+import ./filters
 import ./names { Label, Name }
 import ./paged { Paged }
 import ./span { max_position, Span }
@@ -60,14 +61,45 @@ pub type Alignment {
   pub readonly blocks: Paged<Block>,
 }
 
+// This isn't a claim of the type, because `restore` would then have to read every block.
+pub spec fn Alignment.is_in_order(self) -> Bool {
+  blocks = @blocks.items()
+  every later in 0..blocks.size {
+    every earlier in 0..later { may_precede(blocks[earlier], blocks[later]) }
+  }
+}
+
+spec fn may_precede(one: Block, other: Block) -> Bool {
+  one.chromosome < other.chromosome
+    or (one.chromosome == other.chromosome and one.span.start <= other.span.start)
+}
+
 pub fn Alignment.new(from: Name, to: Name, take blocks: List<Block>) -> Alignment {
+  claim result.from == from and result.to == to and result.is_in_order()
+
+  // No block is lost or repeated.
+  claim is_permutation(result.blocks.items(), old blocks)
+
   blocks.sort_by(block => (block.chromosome[..], block.span.start))
   Alignment { from, to, blocks: Paged(blocks) }
 }
 
+pub spec fn Alignment.blocks_on(self, chromosome: Label) -> [Block] {
+  @blocks.items().filter(block => block.chromosome == chromosome)
+}
+
 pub fn Alignment.on(self, chromosome: Label) -> List<Block> {
+  // It picks out every block on the chromosome once, and none from another.
+  claim if @is_in_order() { result == @blocks_on(chromosome) }
+
   first = @blocks.partition_point(block => block.chromosome < chromosome)
   end = @blocks.partition_point(block => block.chromosome <= chromosome)
+  prove if @is_in_order() {
+    first <= end and @blocks.items()[first..end] == @blocks_on(chromosome)
+  } by {
+    filters.keeps_range(@blocks.items(), first, end, block => block.chromosome == chromosome)
+  }
+
   @blocks.map_range(first, end, block => block)
 }
 
