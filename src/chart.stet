@@ -26,7 +26,7 @@ spec fn has_fate(blocks: [Block], position: Int, fate: Fate) -> Bool {
   }
 }
 
-spec fn are_right(pieces: [Piece], blocks: [Block]) -> Bool {
+pub spec fn are_right(pieces: [Piece], blocks: [Block]) -> Bool {
   every piece in pieces {
     every position in piece.span.start..piece.span.end { has_fate(blocks, position, piece.fate) }
   }
@@ -34,7 +34,7 @@ spec fn are_right(pieces: [Piece], blocks: [Block]) -> Bool {
 
 // The pieces run from `start` to `end` with no gap and no overlap, and are only cut where the fate
 // changes.
-spec fn tile(pieces: [Piece], start: Int, end: Int) -> Bool {
+pub spec fn tile(pieces: [Piece], start: Int, end: Int) -> Bool {
   if pieces.size == 0 { return start == end }
   pieces[0].span.start == start
     and pieces[pieces.size - 1].span.end == end

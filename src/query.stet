@@ -1,5 +1,7 @@
 // A query goes through the features of one track, its subject, and reports what it finds for each.
+import ./answers
 import ./chart { Chart, Piece }
+import ./filters
 import ./genomes { Pair, Translation }
 import ./names { Label, Name }
 import ./overlap { OverlapIndex }
@@ -51,7 +53,28 @@ pub type Finder =
   | upstream(Run, UpstreamIndex)
   | translate(Chart)
 
+pub spec fn Finder.is_for(self, query: Query, chromosome: Label) -> Bool {
+  match (self, query) {
+    (:scan, :scan(_)) => true
+    (:overlap(others, index), :overlap(pair)) => others.items()
+        == pair.other.features_on(chromosome)
+      and index.spans == spans_of(others.items())
+    (:subtract(gaps), :subtract(pair)) =>
+      gaps.covered == spans_of(pair.other.features_on(chromosome))
+    (:upstream(others, index), :upstream(pair)) => others.items()
+        == pair.other.features_on(chromosome)
+      and index.spans == spans_of(others.items())
+    (:translate(chart), :translate(translation)) =>
+      chart.blocks == translation.alignment.blocks_on(chromosome)
+    else => false
+  }
+}
+
+spec fn spans_of(features: [Feature]) -> [Span] { features.map(feature => feature.span) }
+
 pub fn Query.finder_for(self, chromosome: Label) -> Finder {
+  claim if answers.reads_in_order(self) { result.is_for(self, chromosome) }
+
   match self {
     :scan(_) => :scan
     :overlap(pair) => {
@@ -68,22 +91,52 @@ pub fn Query.finder_for(self, chromosome: Label) -> Finder {
 }
 
 pub fn Finder.find(self, feature: Feature) -> List<Finding> {
+  claim every query: Query {
+    if @is_for(query, feature.chromosome) { answers.is_answer(query, feature, result) }
+  }
+
   match self {
     :scan => [:itself]
-    :overlap(others, index) => index.overlapping(feature.span).map(at => {
-      other = others.at(at)
-      Finding.overlap(other, feature.span.clip_to(other.span))
-    })
-    :subtract(gaps) => gaps.within(feature.span).map(left => Finding.remainder(left))
+    :overlap(others, index) => find_overlaps(feature, others, index)
+    :subtract(gaps) => find_remainders(feature, gaps)
     :upstream(others, index) => find_upstream(feature, others, index)
-    :translate(chart) => {
-      pieces = chart.translate(feature.span)
-      List.filled_by(pieces.size, at => Finding.piece(pieces[at], at + 1, pieces.size))
-    }
+    :translate(chart) => find_pieces(feature, chart)
   }
 }
 
+fn find_overlaps(feature: Feature, others: Run, index: OverlapIndex) -> List<Finding> {
+  claim if index.spans == spans_of(others.items()) {
+    answers.are_overlaps(result, feature, others.items())
+  }
+
+  found = index.overlapping(feature.span)
+  spec all = others.items()
+  spec expected = all.filter(other => other.span.overlaps(feature.span))
+  prove if index.spans == spans_of(all) { filters.are_picked(expected, all, found) } by {
+    prove every at in 0..all.size { found.has(at) == all[at].span.overlaps(feature.span) }
+    prove every at in found { 0 <= at < all.size }
+    filters.keeps_picks(all, found, other => other.span.overlaps(feature.span))
+  }
+
+  found.map(at => {
+    other = others.at(at)
+    Finding.overlap(other, feature.span.clip_to(other.span))
+  })
+}
+
+fn find_remainders(feature: Feature, gaps: Gaps) -> List<Finding> {
+  claim every others: List<Feature> {
+    if gaps.covered == spans_of(others) { answers.are_remainders(result, feature, others) }
+  }
+
+  gaps.within(feature.span).map(left => Finding.remainder(left))
+}
+
 fn find_upstream(gene: Feature, others: Run, index: UpstreamIndex) -> List<Finding> {
+  claim if index.spans == spans_of(others.items()) {
+    answers.are_nearest(result, gene, others.items())
+  }
+
   direction: Direction = match gene.strand {
     :plus => :plus
     :minus => :minus
@@ -91,9 +144,26 @@ fn find_upstream(gene: Feature, others: Run, index: UpstreamIndex) -> List<Findi
   }
 
   nearest = index.nearest(gene.span, direction)
+  spec all = others.items()
+  spec expected = all.filter(other => answers.is_nearest(gene, other, all))
+  prove if index.spans == spans_of(all) { filters.are_picked(expected, all, nearest) } by {
+    prove every at in 0..all.size { nearest.has(at) == answers.is_nearest(gene, all[at], all) }
+    prove every at in nearest { 0 <= at < all.size }
+    filters.keeps_picks(all, nearest, other => answers.is_nearest(gene, other, all))
+  }
+
   if nearest.is_empty() { return [:nothing_upstream] }
   nearest.map(at => {
     other = others.at(at)
     Finding.upstream(other, upstream.distance(gene.span, direction, other.span))
   })
+}
+
+fn find_pieces(feature: Feature, chart: Chart) -> List<Finding> {
+  claim answers.are_pieces(result, feature, chart.blocks)
+
+  pieces = chart.translate(feature.span)
+  findings = List.filled_by(pieces.size, at => Finding.piece(pieces[at], at + 1, pieces.size))
+  prove answers.pieces_in(findings) == pieces
+  findings
 }
