@@ -2,7 +2,7 @@
 // page in sight. Only claims use this module.
 import ./alignment { Block }
 import ./chart { Piece }
-import ./query { Finding, Query }
+import ./query { Finding, Query, Row }
 import ./track { Feature }
 
 // Every track and alignment is in order when it's made. That the store gives it back that way is
@@ -14,6 +14,31 @@ pub spec fn reads_in_order(query: Query) -> Bool {
     :translate(translation) => translation.alignment.is_in_order()
   }
 }
+
+// ## A whole result
+
+pub spec data Answer { feature: Feature, findings: List<Finding> }
+
+pub spec fn Answer.rows(self) -> [Row] {
+  @findings.map(finding => Row { feature: @feature, finding })
+}
+
+pub spec fn rows_of(answered: [Answer]) -> [Row] { answered.flat_map(answer => answer.rows()) }
+
+// These are the right answers for the subject's first `count` features, in order.
+pub spec fn are_first_answers(query: Query, answered: [Answer], count: Int) -> Bool {
+  features = query.subject().features.items()
+  answered.size == count and count <= features.size and every at in 0..count {
+    answered[at].feature == features[at]
+      and (not reads_in_order(query) or is_answer(query, features[at], answered[at].findings))
+  }
+}
+
+pub spec fn are_all_answers(query: Query, answered: [Answer]) -> Bool {
+  are_first_answers(query, answered, query.subject().features.items().size)
+}
+
+// ## One feature
 
 pub spec fn is_answer(query: Query, feature: Feature, findings: [Finding]) -> Bool {
   here = feature.chromosome
