@@ -29,12 +29,26 @@ pub fn Route.image(self, span: Span) -> Span {
 
 // Moves `part` of a feature to the new version. A reversed section is read the other way there.
 pub fn Route.carry(self, feature: Feature, part: Span) -> Feature {
+  claim @carries(feature, part, result)
+
   Feature {
     chromosome: @chromosome,
     span: @image(part),
     name: feature.name,
     strand: if @is_reversed { feature.strand.opposite() } else { feature.strand },
   }
+}
+
+pub spec fn Route.carries(self, feature: Feature, part: Span, moved: Feature) -> Bool {
+  moved.chromosome == @chromosome
+    and moved.name == feature.name
+    and moved.span.size() == part.size()
+    and (every position: Int { moved.span.holds(@send(position)) == part.holds(position) })
+    and match (@is_reversed, feature.strand) {
+      (true, :plus) => moved.strand == :minus
+      (true, :minus) => moved.strand == :plus
+      else => moved.strand == feature.strand
+    }
 }
 
 // A stretch of the old version that's found, without gaps, in the new one.

@@ -146,7 +146,7 @@ fn Session.save_result(self, id: CursorId, name: Name) -> Text {
   cursor = @cursors.get(id) else fail Refusal.no_cursor
   genome = cursor.query.result_genome()
   saving.in_turn(@researcher, () => {
-    Results { features, tally } = results.collect(cursor.query, max_rows)
+    Results { features, tally, .. } = results.collect(cursor.query, max_rows)
     track = cores.compute(() => Track(genome, features)) else fail listener.EndReason.aborted
     saving.save(@researcher, name, :track(track))
 
