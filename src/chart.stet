@@ -13,7 +13,7 @@ pub type Chart { pieces: List<Piece>, pub readonly blocks: ProofOnly<List<Block>
 
 // ## What a translation has to be
 
-spec fn has_fate(blocks: [Block], position: Int, fate: Fate) -> Bool {
+pub spec fn has_fate(blocks: [Block], position: Int, fate: Fate) -> Bool {
   match fate {
     :lost => every block in blocks { not block.span.holds(position) }
     :mapped(route) => (any block in blocks { block.span.holds(position) })
@@ -161,7 +161,7 @@ proof fn in_order(pieces: [Piece], start: Int, end: Int) {
   }
 }
 
-proof fn adds_up(pieces: [Piece], start: Int, end: Int) {
+pub proof fn adds_up(pieces: [Piece], start: Int, end: Int) {
   require tile(pieces, start, end)
   claim pieces.sum(piece => piece.span.end - piece.span.start) == end - start
 

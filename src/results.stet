@@ -1,6 +1,11 @@
 // Turns a query's result into features, so that it can be saved as a track.
+part proofs/results
+
 import ./answers { Answer }
+import ./alignment { Route }
+import ./chart
 import ./cursor { Cursor }
+import ./genomes { Translation }
 import ./query { Query, Row }
 import ./room
 import ./track { Feature }
@@ -66,6 +71,54 @@ spec fn Tally.counts(self, rows: [Row]) -> Bool {
     and @lost == rows.sum(row => lost_in(row))
 }
 
+spec fn length_of(features: [Feature]) -> Int { features.sum(feature => feature.span.size()) }
+
+// Whether the alignment sends this position of `feature` by `route`, and by no other.
+spec fn is_mapped(translation: Translation, feature: Feature, position: Int, route: Route) -> Bool {
+  feature.span.holds(position)
+    and chart.has_fate(
+      translation.alignment.blocks_on(feature.chromosome),
+      position,
+      :mapped(route),
+    )
+}
+
+spec fn has_place(features: [Feature], name: Str, chromosome: Str, position: Int) -> Bool {
+  any feature in features {
+    feature.name == name and feature.chromosome == chromosome and feature.span.holds(position)
+  }
+}
+
+spec fn has_every_mapped(saved: [Feature], translation: Translation) -> Bool {
+  every feature in translation.subject.features.items() {
+    every position: Int {
+      every route: Route {
+        not is_mapped(translation, feature, position, route)
+          or has_place(saved, feature.name, route.chromosome, route.send(position))
+      }
+    }
+  }
+}
+
+spec fn has_only_mapped(saved: [Feature], translation: Translation) -> Bool {
+  every piece in saved {
+    every place in piece.span.start..piece.span.end { is_mapped_to(translation, piece, place) }
+  }
+}
+
+spec fn is_mapped_to(translation: Translation, piece: Feature, place: Int) -> Bool {
+  any feature in translation.subject.features.items() {
+    any route: Route {
+      any position: Int {
+        is_mapped(translation, feature, position, route)
+          and piece.name == feature.name
+          and piece.chromosome == route.chromosome
+          and place == route.send(position)
+      }
+    }
+  }
+}
+
 // ## Collecting
 
 // Runs the whole query. It fails rather than return part of the result.
@@ -77,17 +130,32 @@ pub fn collect(query: Query, max_features: Int) -> Results {
       and result.tally.counts(answers.rows_of(result.answered))
   }
 
+  claim if succeeds and query is :translate(translation) and answers.reads_in_order(query) {
+    // **Totals.** They add up to the track's length, and the saved pieces to the mapped total.
+    result.tally.mapped + result.tally.ambiguous + result.tally.lost
+        == length_of(translation.subject.features.items())
+      and length_of(result.features) == result.tally.mapped
+  }
+
+  // No mapped position is missing from the new track, and it has nothing else.
+  claim if succeeds and query is :translate(translation) and answers.reads_in_order(query) {
+    has_every_mapped(result.features, translation) and has_only_mapped(result.features, translation)
+  }
+
   var cursor = Cursor(query), features = List<Feature>(), tally = Tally {}
   loop {
     invariant identical(cursor.query, query)
     invariant are_kept_as(cursor.given, features) and tally.counts(cursor.given)
 
-    row = cursor.next_row() else return Results { features, tally, answered: cursor.answered }
+    row = cursor.next_row() else break
     tally.count(row)
     feature = feature_of(row) else continue
     room.check_for_row(features.size, max_features)
     features.push(feature)
   }
+
+  proof accounts_for_translation(query, cursor.answered, features)
+  Results { features, tally, answered: cursor.answered }
 }
 
 fn feature_of(row: Row) -> Feature? {
