@@ -47,6 +47,22 @@ pub fn restore(kind: Kind, pages: [Page]) -> Dataset {
   }
 }
 
+// A dataset that's restored from its kind and its pages has the same versions and the same rows.
+pub fn is_restored_whole(saved: Dataset) -> ProofOnly<Bool> {
+  claim result
+
+  restored = restore(saved.kind(), saved.pages())
+  proof_only(
+    match (saved, restored) {
+      (:track(was), :track(now)) =>
+        now.genome == was.genome and now.features.items() == was.features.items()
+      (:alignment(was), :alignment(now)) =>
+        now.from == was.from and now.to == was.to and now.blocks.items() == was.blocks.items()
+      else => false
+    }
+  )
+}
+
 fn Page.as_features(self) -> Frozen<List<Feature>> {
   :features(features) = self else panic("a track's pages hold features")
   features

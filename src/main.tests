@@ -422,6 +422,40 @@ test "each kind of query saves the stretches that it found" {
   })
 }
 
+test "a saved result is on its own tracks' version, and is only compared with others on that" {
+  with_server(() => {
+    sign_in("ann")
+    for genome in ["hg19", "hg38"] { load("ann", "{genome} {genome}", ["chr1 10 20 g +"]) }
+    load("ann", "peaks hg19", ["chr1 0 5 p", "chr1 15 30 q"])
+    queries = ["SCAN hg19", "OVERLAP hg19 peaks", "SUBTRACT hg19 peaks", "UPSTREAM hg19 peaks"]
+    for at, query in queries {
+      expect send("ann", "SAVE {open("ann", query)} result{at}") == ["OK 1"]
+    }
+
+    power_loss()
+    start([])
+    sign_in("ann-again")
+    for at in 0..queries.size {
+      expect send("ann-again", "LIST").has("ROW result{at} track hg19 1 ann")
+      _ = open("ann-again", "OVERLAP result{at} hg19")
+      expect send("ann-again", "OVERLAP result{at} hg38")
+        == ["ERR genome hg19 isn't hg38, so translate first"]
+    }
+  })
+}
+
+test "a result is saved on the version that its cursor read, though that name has been reused" {
+  with_server(() => {
+    sign_in("ann")
+    load("ann", "t hg19", ["chr1 0 5"])
+    cursor = open("ann", "OVERLAP t t")
+    expect send("ann", "DROP t") == ["OK"]
+    load("ann", "t hg38", [])
+    expect send("ann", "SAVE {cursor} u\nLIST")
+      == ["OK 1", "ROW t track hg38 0 ann", "ROW u track hg19 1 ann", "OK 2"]
+  })
+}
+
 test "SAVE keeps the rows that were already fetched too, and doesn't move the cursor" {
   with_server(() => {
     sign_in("ann")

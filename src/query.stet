@@ -30,6 +30,12 @@ pub type Finding =
 pub data Row { feature: Feature, finding: Finding }
 
 pub fn Query.subject(self) -> read Track {
+  claim match self {
+    :scan(track) => identical(result, track)
+    :overlap(pair) | :subtract(pair) | :upstream(pair) => identical(result, pair.subject)
+    :translate(translation) => identical(result, translation.subject)
+  }
+
   match self {
     :scan(track) => track
     :overlap(pair) | :subtract(pair) | :upstream(pair) => pair.subject
@@ -39,6 +45,14 @@ pub fn Query.subject(self) -> read Track {
 
 // The genome version that the query's result is on.
 pub fn Query.result_genome(self) -> Name {
+  // A comparison's rows may come from either track, so its result is on the version of both.
+  claim match self {
+    :scan(track) => result == track.genome
+    :overlap(pair) | :subtract(pair) | :upstream(pair) =>
+      result == pair.subject.genome and result == pair.other.genome
+    :translate(translation) => result == translation.alignment.to
+  }
+
   match self {
     :scan(_) | :overlap(_) | :subtract(_) | :upstream(_) => @subject().genome
     :translate(translation) => translation.alignment.to

@@ -143,6 +143,16 @@ fn Session.fetch(
 
 // Saves the whole of a cursor's result, however much of it has been fetched.
 fn Session.save_result(self, id: CursorId, name: Name) -> Text {
+  // **Saved versions.** The new track is made of the features that were collected from this
+  // cursor's query, and is on the version that they're on.
+  claim before Track.new(version, kept) {
+    @cursors.get(id) is some(open)
+      and version == open.query.result_genome()
+      and any results.collect(query, _) returned collected {
+        identical(query, open.query) and kept == collected.features
+      }
+  }
+
   cursor = @cursors.get(id) else fail Refusal.no_cursor
   genome = cursor.query.result_genome()
   saving.in_turn(@researcher, () => {
