@@ -3,6 +3,7 @@ import tasks
 import server/scenarios {
   checkpoint, close, power_loss, send_sigterm, set_disk_fault, start, write_bytes,
 }
+import ./paged { rows_per_page }
 
 with scenarios
 
@@ -241,6 +242,34 @@ test "a track of several pages reads back whole after a restart" {
     start([])
     sign_in("ann-again")
     expect result_of("ann-again", "SCAN t") == rows
+  })
+}
+
+test "no row is lost or repeated where a fetch ends, even partway through a feature's rows" {
+  with_server(() => {
+    size = 2 * rows_per_page + 1
+    sign_in("ann")
+    tiles = List.filled_by(size, n => "c {3 * n} {3 * n + 3}")
+    middles = List.filled_by(size, n => "c {3 * n + 1} {3 * n + 2}")
+    load("ann", "t hg38", tiles)
+    load("ann", "mask hg38", middles)
+    var expected = List<Text>()
+    for start in 0..3 * size by 3 {
+      for left in [start, start + 2] {
+        expected.push("ROW c {start} {start + 3} . . {left} {left + 1}")
+      }
+    }
+
+    // Each feature has two rows, so these stop just before a page's end, at it, and just after.
+    cursor = open("ann", "SUBTRACT t mask")
+    var done = 0
+    for count in [2 * rows_per_page - 1, 1, 1, 2 * rows_per_page] {
+      expect send("ann", "FETCH {cursor} {count}")
+        == expected[done..done + count] + ["OK {count} more"]
+      done += count
+    }
+
+    expect send("ann", "FETCH {cursor} 2") == [expected[done], "OK 1 done"]
   })
 }
 

@@ -1,3 +1,6 @@
+// Lets other modules' tests aim at a page's edge.
+pub const rows_per_page = page_size
+
 test "every item is found at its index, however the last page is filled" {
   size = each(0, 1, page_size - 1, page_size, page_size + 1, 3 * page_size)
   numbers = Paged(List.filled_by(size, index => 7 * index))

@@ -2,6 +2,8 @@
 // that looks at one position at a time. The model calls none of the program's code.
 import ./alignment { Alignment }
 import ./cursor { Cursor }
+import ./dataset { Dataset }
+import ./paged { rows_per_page }
 import ./rows
 
 // The genome is tiny, so that stretches often touch, overlap and tie.
@@ -50,7 +52,7 @@ fn run(query: Query) -> List<Text> {
   lines.sorted()
 }
 
-test "OVERLAP agrees with the model" (subjects: List<Stretch>, others: List<Stretch>) {
+fn expected_overlaps(subjects: [Stretch], others: [Stretch]) -> List<Text> {
   var expected = List<Text>()
   for subject in subjects {
     for other in others {
@@ -59,10 +61,14 @@ test "OVERLAP agrees with the model" (subjects: List<Stretch>, others: List<Stre
     }
   }
 
-  expect run(:overlap(pair_of(subjects, others))) == expected.sorted()
+  expected.sorted()
 }
 
-test "SUBTRACT agrees with the model" (subjects: List<Stretch>, others: List<Stretch>) {
+test "OVERLAP agrees with the model" (subjects: List<Stretch>, others: List<Stretch>) {
+  expect run(:overlap(pair_of(subjects, others))) == expected_overlaps(subjects, others)
+}
+
+fn expected_remainders(subjects: [Stretch], others: [Stretch]) -> List<Text> {
   var expected = List<Text>()
   for subject in subjects {
     left = subject.positions().filter(position => {
@@ -76,7 +82,11 @@ test "SUBTRACT agrees with the model" (subjects: List<Stretch>, others: List<Str
     }
   }
 
-  expect run(:subtract(pair_of(subjects, others))) == expected.sorted()
+  expected.sorted()
+}
+
+test "SUBTRACT agrees with the model" (subjects: List<Stretch>, others: List<Stretch>) {
+  expect run(:subtract(pair_of(subjects, others))) == expected_remainders(subjects, others)
 }
 
 // Walks away from the gene until it meets something that doesn't overlap the gene.
@@ -94,9 +104,12 @@ fn upstream_lines(gene: Stretch, others: [Stretch]) -> List<Text> {
   ["{gene.line()} none"]
 }
 
+fn expected_upstream(genes: [Stretch], others: [Stretch]) -> List<Text> {
+  genes.flat_map(gene => upstream_lines(gene, others)).sorted()
+}
+
 test "UPSTREAM agrees with the model" (genes: List<Stretch>, others: List<Stretch>) {
-  expected = genes.flat_map(gene => upstream_lines(gene, others))
-  expect run(:upstream(pair_of(genes, others))) == expected.sorted()
+  expect run(:upstream(pair_of(genes, others))) == expected_upstream(genes, others)
 }
 
 data Place { chromosome: Chromosome, position: Int, is_reversed: Bool }
@@ -149,8 +162,91 @@ fn translation_lines(feature: Stretch, matches: [Match]) -> List<Text> {
   List.filled_by(pieces.size, at => "{feature.line()} {at + 1}/{pieces.size} {pieces[at]}")
 }
 
+fn expected_pieces(features: [Stretch], matches: [Match]) -> List<Text> {
+  features.flat_map(feature => translation_lines(feature, matches)).sorted()
+}
+
 test "TRANSLATE agrees with the model" (features: List<Stretch>, matches: List<Match>) {
   alignment = Alignment("old", "new", matches.map(one => rows.parse_block(one.line())))
-  expected = features.flat_map(feature => translation_lines(feature, matches))
-  expect run(:translate(Translation(track_of(features), alignment))) == expected.sorted()
+  expect run(:translate(Translation(track_of(features), alignment)))
+    == expected_pieces(features, matches)
+}
+
+// ## Across the edges of pages
+
+// Adds copies of `filler`, which has to sort first, so that a page ends among the other rows.
+fn padded<T: Copy + Owned>(items: [T], filler: T, edge: u8) -> List<T> {
+  List.filled(rows_per_page - Int(edge) % (items.size + 1), filler) + items
+}
+
+// Puts a dataset together from its pages, as a query does.
+fn reloaded(saved: Dataset) -> Dataset { dataset.restore(saved.kind(), saved.pages()) }
+
+fn padded_track(stretches: [Stretch], filler: Str, edge: u8) -> Track {
+  features = stretches.map(stretch => rows.parse_feature(stretch.line()))
+  saved = Track("old", padded(features, rows.parse_feature(filler), edge))
+  :track(track) = reloaded(:track(saved)) else panic("it was saved as a track")
+  track
+}
+
+fn padded_alignment(matches: [Match], edge: u8) -> Alignment {
+  blocks = matches.map(one => rows.parse_block(one.line()))
+  saved = Alignment("old", "new", padded(blocks, rows.parse_block("1 0 9 a 0 9 +"), edge))
+  :alignment(alignment) = reloaded(:alignment(saved)) else panic("it was saved as an alignment")
+  alignment
+}
+
+type FewStretches = List<Stretch> where it.size <= 40
+type FewMatches = List<Match> where it.size <= 40
+
+test "every query agrees with the model when a page ends among its rows" (
+  subjects: FewStretches,
+  others: FewStretches,
+  matches: FewMatches,
+  edges: (u8, u8),
+) {
+  subject = padded_track(subjects, "0 0 9 x +", edges.0)
+  pair = Pair(subject, padded_track(others, "1 0 9 x +", edges.1))
+  translation = Translation(subject, padded_alignment(matches, edges.1))
+
+  // The subject's filler has its chromosome to itself, and its rows sort first.
+  filler_count = subject.features.size() - subjects.size
+  expect run(:scan(subject))
+    == List.filled(filler_count, Text("0 0 9 x +")) + subjects.map(one => one.line()).sorted()
+  expect run(:overlap(pair)) == expected_overlaps(subjects, others)
+  expect run(:subtract(pair))
+    == List.filled(filler_count, Text("0 0 9 x + 0 9")) + expected_remainders(subjects, others)
+  expect run(:upstream(pair))
+    == List.filled(filler_count, Text("0 0 9 x + none")) + expected_upstream(subjects, others)
+  expect run(:translate(translation))
+    == List.filled(filler_count, Text("0 0 9 x + 1/1 0 9 lost"))
+      + expected_pieces(subjects, matches)
+}
+
+// Each of the two chromosomes gets `count` stretches, and nearly all of them tie with others.
+fn crowd(count: Int) -> List<Stretch> {
+  List.filled_by(2 * count, n => Stretch {
+    chromosome: Chromosome.all[n % 2],
+    start: n % 13,
+    length: 1 + n % 3,
+    sign: Sign.all[n % 5 % 3],
+  })
+}
+
+test "every query agrees with the model when each chromosome fills a page, or more" {
+  many = crowd(each(rows_per_page - 1, rows_per_page, rows_per_page + 1, 2 * rows_per_page + 1))
+  few = crowd(4) + [Stretch { chromosome: :b, start: 12, length: 8, sign: :plus }]
+  (subjects, others) = if each(true, false) { (many, few) } else { (few, many) }
+
+  pair = pair_of(subjects, others)
+  expect run(:overlap(pair)) == expected_overlaps(subjects, others)
+  expect run(:subtract(pair)) == expected_remainders(subjects, others)
+  expect run(:upstream(pair)) == expected_upstream(subjects, others)
+
+  matches = others.map(source => {
+    Match { source, chromosome: :a, start: source.start, is_reversed: source.start > 8 }
+  })
+
+  alignment = Alignment("old", "new", matches.map(one => rows.parse_block(one.line())))
+  expect run(:translate(Translation(pair.subject, alignment))) == expected_pieces(subjects, matches)
 }
