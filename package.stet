@@ -5,3 +5,7 @@ limits src/main.stet
   may listen on $--listen
   may read $BACKUP_SENT
   may edit $--data, data
+
+  // Any other way to make a change would go round the rules about who may do what.
+  only src/state may use saved_state.Database.change
+  nobody may use saved_state.Tx.skip_proof

@@ -8,7 +8,6 @@ import tasks
 import server/config
 import server/listener
 import server/saved_state
-import ./saving
 import ./state { database }
 import ./talk
 
@@ -37,7 +36,7 @@ fn main() {
   tokens = config.tokens_from_env("TOKENS")
   data: Path = options.data?.path() else "data"
   with saved_state.Store = database.open_in(data, saved_state.Options {}) {
-    saving.discard_leftovers()
+    state.discard_leftovers()
     database.upkeep().run(() => run_listener(options.listen, tokens))
   }
 }

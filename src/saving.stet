@@ -1,11 +1,10 @@
 // Saves a dataset in several changes, so that a large one doesn't hold up other writers. Its pages
 // go into a draft that nobody can see, and the last change gives the draft its name.
-import server/rules
 import server/slots
 import ./dataset { Dataset }
 import ./names { Name }
 import ./researcher { Researcher }
-import ./state { database }
+import ./state { change }
 
 const pages_per_change = 16
 const max_wait_for_turn = 5m
@@ -20,7 +19,7 @@ pub fn in_turn<R, E>(owner: Researcher, work: fn() -> R fails E) -> R? fails E {
 pub fn save(owner: Researcher, name: Name, dataset: Dataset) {
   save_in_batches(owner, name, dataset) catch e {
     // If this fails too, the draft is discarded by the owner's next save, or at the next start.
-    database.change(rules.no_caller(), (state, _) => state.discard_draft(owner)) catch failure {
+    change(owner, (edit state, by) => state.discard_draft(by)) catch failure {
       Log.line("can't discard a draft: {failure}")
     }
 
@@ -29,22 +28,14 @@ pub fn save(owner: Researcher, name: Name, dataset: Dataset) {
 }
 
 fn save_in_batches(owner: Researcher, name: Name, dataset: Dataset) {
-  draft = database.change(rules.no_caller(), (state, _) => {
-    state.begin_draft(owner, name, dataset.kind(), dataset.size())
+  draft = change(owner, (edit state, by) => {
+    state.begin_draft(by, name, dataset.kind(), dataset.size())
   })
 
   pages = dataset.pages()
   for batch in pages.chunks(pages_per_change) {
-    database.change(rules.no_caller(), (state, _) => state.extend_draft(owner, draft, batch))
+    change(owner, (edit state, by) => state.extend_draft(by, draft, batch))
   }
 
-  database.change(rules.no_caller(), (state, _) => state.finish_draft(owner, draft))
-}
-
-// Removes what a crash left half saved. Call it before any client is served.
-pub fn discard_leftovers() {
-  if not database.state().has_drafts() { return }
-  database.change(rules.no_caller(), (state, _) => state.discard_all_drafts()) catch failure {
-    Log.line("can't discard the drafts: {failure}")
-  }
+  change(owner, (edit state, by) => state.finish_draft(by, draft))
 }

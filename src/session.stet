@@ -1,7 +1,6 @@
 // Carries out the commands of a researcher who has signed in.
 import cores
 import server/listener
-import server/rules
 import ./alignment { Alignment }
 import ./cursor { Cursor }
 import ./dataset { Dataset }
@@ -14,7 +13,7 @@ import ./researcher { Researcher }
 import ./results { Results }
 import ./rows
 import ./saving
-import ./state { database, Listing, State }
+import ./state { change, database, Listing, State }
 import ./track { Track }
 import ./upload
 
@@ -43,11 +42,11 @@ pub fn Session.run(edit self, edit connection: listener.Connection, command: Com
     })
     :list => @list(edit connection)
     :drop(name) => {
-      database.change(rules.no_caller(), (state, _) => state.drop_dataset(@researcher, name))
+      change(@researcher, (edit state, by) => state.drop_dataset(by, name))
       "OK"
     }
     :commit(name, shared_name) => {
-      database.change(rules.no_caller(), (state, _) => state.commit(@researcher, name, shared_name))
+      change(@researcher, (edit state, by) => state.commit(by, name, shared_name))
       "OK"
     }
     :open(request) => @open(request)

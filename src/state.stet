@@ -1,4 +1,5 @@
 // The saved data. Its tables are private, so these methods decide who may see and change what.
+import server/rules
 import server/saved_state
 import server/store
 import ./alignment { Alignment }
@@ -38,11 +39,55 @@ pub State is saved_state.Stored {
   fn rules(before: State, after: State, edit tx: saved_state.Tx) {
     none_replaced =
       after.shared.all_changes(before.shared, (_, was, now) => { was is none or now is none })
-    tx.guard_rule("what's been committed is never overwritten", none_replaced)
+    kept_commits = tx.keeps_rule("what's been committed is never overwritten", none_replaced)
+    proved require kept_commits
+
+    names_kept =
+      after.private.all_changes(before.private, (_, was, now) => { was is none or now is none })
+    kept_names = tx.keeps_rule("a private dataset is never overwritten", names_kept)
+    proved require kept_names
   }
 }
 
 pub const database = saved_state.Database<State>.new()
+
+// Makes a change for a researcher, and returns once it's on disk. The store doesn't know who has
+// signed in here, so the rules about who may do what are kept by this and not by `State.rules`.
+// `work` is handed the researcher, since a proof can't tell that one it captured is the same.
+pub inline fn change<T: Copy + Owned, E: Copy + Owned>(
+  by: Researcher,
+  work: pure fn(edit State, Researcher) -> T fails E,
+) -> T {
+  database.change(rules.no_caller(), (state, tx) => {
+    before = copy state
+    result = work(edit state, by)
+
+    only_own = state.private.all_changes(before.private, (key, _, _) => key.0 == by.name)
+      and state.drafts.all_changes(before.drafts, (owner, _, _) => owner == by.name)
+    keep_rule(edit tx, "only its owner can change a private dataset", only_own)
+
+    only_author = state.shared.all_old_rows(before.shared, row => row.author == by.name)
+      and state.shared.all_new_values(before.shared, row => row.author, name => name == by.name)
+    keep_rule(edit tx, "only its author can add or remove a shared name", only_author)
+
+    result
+  })
+}
+
+// Does what `Tx.keeps_rule` does, for a closure, which can't have a `proved require` of its own.
+fn keep_rule(edit tx: saved_state.Tx, name: Literal, holds: Bool) {
+  proved require holds
+
+  tx.guard_rule(name, holds)
+}
+
+// Removes what a crash left half saved. Call it before any client is served.
+pub fn discard_leftovers() {
+  if not database.state().has_drafts() { return }
+  database.change(rules.no_caller(), (state, _) => state.discard_all_drafts()) catch failure {
+    Log.line("can't discard the drafts: {failure}")
+  }
+}
 
 // ## Finished datasets
 
@@ -158,7 +203,7 @@ fn State.draft(self, owner: Researcher, contents: ContentsId) -> Draft {
   panic("a researcher's saves take turns, so nothing replaces a draft that's in use")
 }
 
-pub fn State.has_drafts(self) -> Bool { @drafts.size() > 0 }
+fn State.has_drafts(self) -> Bool { @drafts.size() > 0 }
 
 pub fn State.discard_draft(edit self, owner: Researcher) {
   draft = @drafts.get(owner.name) else return
@@ -166,7 +211,7 @@ pub fn State.discard_draft(edit self, owner: Researcher) {
   @remove_pages(draft.entry.contents)
 }
 
-pub fn State.discard_all_drafts(edit self) {
+fn State.discard_all_drafts(edit self) {
   for draft in @drafts.all().values() { @remove_pages(draft.entry.contents) }
   @drafts.clear()
 }

@@ -1,3 +1,4 @@
+import system { FakeDisk }
 import ./researcher { Researcher }
 
 // Begins a draft, and gives it two pages.
@@ -78,4 +79,55 @@ test "committed rows count once toward their author's quota, even without the pr
   state.drop_dataset(ann, :private("most"))
   expect state.begin_draft(ann, "t", :track("hg38"), 2) fails :over_quota(20_000_000, "rows")
   _ = state.begin_draft(researcher.named("bob"), "t", :track("hg38"), 2)
+}
+
+// ## Rules
+// These break each rule on purpose. No command does, so nothing else would notice a weakened one.
+
+const stray = Entry { kind: :track("hg19"), size: 0, contents: 99 }
+
+// Tries a change on a store where Ann has the track t, has committed it as lab/t, and is saving u.
+// Returns "saved", or else what the log would be told.
+fn outcome_of(name: Str, work: pure fn(edit State)) -> Text {
+  with Fs, Disk, FileInfo, FileControl = FakeDisk.new() {
+    with saved_state.Store = database.open_in("data", saved_state.Options {}) {
+      change(researcher.named("ann"), (edit state, ann) => {
+        state.finish_draft(ann, state.begin_draft(ann, "t", :track("hg38"), 0))
+        state.commit(ann, "t", "t")
+        _ = state.add_draft(ann, "u")
+      })
+
+      change(researcher.named(name), (edit state, _) => work(edit state)) catch failure {
+        return "{failure}"
+      }
+
+      "saved"
+    }
+  }
+}
+
+fn expect_only_ann(rule: Str, work: pure fn(edit State)) {
+  expect outcome_of("ann", work) == "saved"
+  for other in ["bob", "an", ""] { expect outcome_of(other, work).contains(rule) }
+}
+
+test "only its owner can add or remove a private dataset, or a draft" {
+  rule = "only its owner"
+  expect_only_ann(rule, (edit state) => state.private.remove(("ann", "t")))
+  expect_only_ann(rule, (edit state) => state.private.put(("ann", "v"), stray))
+  expect_only_ann(rule, (edit state) => state.drafts.remove("ann"))
+}
+
+test "only its author can add or remove a shared name" {
+  rule = "only its author"
+  by_ann = SharedEntry { author: "ann", entry: stray }
+  expect_only_ann(rule, (edit state) => state.shared.remove("t"))
+  expect_only_ann(rule, (edit state) => state.shared.put("v", by_ann))
+}
+
+test "nothing is overwritten, even by its owner" {
+  rule = "never overwritten"
+  by_ann = SharedEntry { author: "ann", entry: stray }
+  expect outcome_of("ann", (edit state) => state.shared.put("t", by_ann)).contains(rule)
+  expect outcome_of("ann", (edit state) => state.private.put(("ann", "t"), stray)).contains(rule)
 }
