@@ -1,4 +1,6 @@
 // The saved data. Its tables are private, so these methods decide who may see and change what.
+part ownership
+
 import server/rules
 import server/saved_state
 import server/store
@@ -46,6 +48,11 @@ pub State is saved_state.Stored {
       after.private.all_changes(before.private, (_, was, now) => { was is none or now is none })
     kept_names = tx.keeps_rule("a private dataset is never overwritten", names_kept)
     proved require kept_names
+
+    // **Rows.** No change alters the pages of a dataset that has a name, whoever it belongs to.
+    if not tx.skips_proof {
+      proved require after.follows(before)
+    }
   }
 }
 
@@ -64,21 +71,22 @@ pub inline fn change<T: Copy + Owned, E: Copy + Owned>(
 
     only_own = state.private.all_changes(before.private, (key, _, _) => key.0 == by.name)
       and state.drafts.all_changes(before.drafts, (owner, _, _) => owner == by.name)
-    keep_rule(edit tx, "only its owner can change a private dataset", only_own)
+    tx.guard_rule("only its owner can change a private dataset", only_own)
 
     only_author = state.shared.all_old_rows(before.shared, row => row.author == by.name)
       and state.shared.all_new_values(before.shared, row => row.author, name => name == by.name)
-    keep_rule(edit tx, "only its author can add or remove a shared name", only_author)
+    tx.guard_rule("only its author can add or remove a shared name", only_author)
 
+    prove_ownership(only_own and only_author, before, state, by)
     result
   })
 }
 
-// Does what `Tx.keeps_rule` does, for a closure, which can't have a `proved require` of its own.
-fn keep_rule(edit tx: saved_state.Tx, name: Literal, holds: Bool) {
-  proved require holds
-
-  tx.guard_rule(name, holds)
+// These lines would be in `change`, if a closure could have them.
+fn prove_ownership(are_rules_kept: Bool, before: State, after: State, by: Researcher) {
+  // **Ownership.** No command breaks those rules, or touches the pages of another's draft.
+  proved require are_rules_kept
+  proved require after.follows_by(before, by)
 }
 
 // Removes what a crash left half saved. Call it before any client is served.
@@ -95,13 +103,52 @@ pub data Listing { reference: Reference, entry: Entry, owner: Text }
 
 // All that a researcher can see: their own datasets and then the shared ones, each by name.
 pub fn State.list(self, viewer: Researcher) -> List<Listing> {
-  own = @private.all().under(viewer.name).map(row => {
-    Listing { reference: :private(row.key().1), entry: row.value(), owner: viewer.name }
+  // **Privacy.** Each line is of the viewer's own dataset or a shared one, and none is left out.
+  claim every listing in result {
+    @kept_by(listing.owner, listing.reference) == listing.entry
+      and (listing.owner == viewer.name or listing.reference is :shared(_))
+  }
+
+  claim every owner: Text {
+    every reference: Reference {
+      if @kept_by(owner, reference) is some(entry)
+          and (owner == viewer.name or reference is :shared(_)) {
+        result.has(Listing { reference, entry, owner })
+      }
+    }
+  }
+
+  own_rows = @private.all().under(viewer.name).to_list()
+  own = own_rows.map(((key, entry)) => Listing {
+    reference: :private(key.1),
+    entry,
+    owner: viewer.name,
   })
 
-  own + @shared.all().map(row => {
-    Listing { reference: :shared(row.key()), entry: row.value().entry, owner: row.value().author }
+  shared_rows = @shared.all().to_list()
+  shared = shared_rows.map(((name, row)) => Listing {
+    reference: :shared(name),
+    entry: row.entry,
+    owner: row.author,
   })
+
+  prove every name: Name {
+    if @private.row((viewer.name, name)) is some(entry) {
+      own.has(Listing { reference: :private(name), entry, owner: viewer.name })
+    }
+  } by {
+    prove own_rows.map(row => row.0).has((viewer.name, name))
+  }
+
+  prove every name: Name {
+    if @shared.row(name) is some(row) {
+      shared.has(Listing { reference: :shared(name), entry: row.entry, owner: row.author })
+    }
+  } by {
+    prove shared_rows.map(each => each.0).has(name)
+  }
+
+  own + shared
 }
 
 pub fn State.track(self, viewer: Researcher, reference: Reference) -> Track {
@@ -130,6 +177,8 @@ fn State.entry(self, viewer: Researcher, reference: Reference) -> Entry {
 }
 
 pub fn State.commit(edit self, author: Researcher, name: Name, shared_name: Name) {
+  claim if succeeds { @follows_by(old self, author) }
+
   entry = @entry(author, :private(name))
   if @shared.has(shared_name) { fail Refusal.exists }
   @check_quota(author, new_rows: 0)
@@ -137,6 +186,8 @@ pub fn State.commit(edit self, author: Researcher, name: Name, shared_name: Name
 }
 
 pub fn State.drop_dataset(edit self, owner: Researcher, reference: Reference) {
+  claim if succeeds { @follows_by(old self, owner) }
+
   contents = @entry(owner, reference).contents
   match reference {
     :private(name) => @private.remove((owner.name, name))
@@ -152,6 +203,10 @@ pub fn State.drop_dataset(edit self, owner: Researcher, reference: Reference) {
 
 // What a researcher has loaded, saved or committed, and what they're saving now.
 fn State.entries_of(self, owner: Researcher) -> List<Entry> {
+  claim every reference: Reference {
+    if @kept_by(owner.name, reference) is some(entry) { result.has(entry) }
+  }
+
   var entries = @list(owner).filter(listing => listing.owner == owner.name).map(own => own.entry)
   if @drafts.get(owner.name) is some(draft) { entries.push(draft.entry) }
   entries
@@ -177,6 +232,8 @@ pub fn State.begin_draft(
   kind: Kind,
   size: Int,
 ) -> ContentsId {
+  claim if succeeds { @follows_by(old self, owner) }
+
   if @private.has((owner.name, name)) { fail Refusal.exists }
   @discard_draft(owner)
   @check_quota(owner, new_rows: size)
@@ -186,6 +243,8 @@ pub fn State.begin_draft(
 }
 
 pub fn State.extend_draft(edit self, owner: Researcher, contents: ContentsId, pages: [Page]) {
+  claim @follows_by(old self, owner)
+
   _ = @draft(owner, contents)
   for page in pages {
     @pages.insert((contents, @pages.count_under(contents)), page)
@@ -193,6 +252,8 @@ pub fn State.extend_draft(edit self, owner: Researcher, contents: ContentsId, pa
 }
 
 pub fn State.finish_draft(edit self, owner: Researcher, contents: ContentsId) {
+  claim @follows_by(old self, owner)
+
   draft = @draft(owner, contents)
   @drafts.remove(owner.name)
   @private.insert((owner.name, draft.name), draft.entry)
@@ -206,16 +267,25 @@ fn State.draft(self, owner: Researcher, contents: ContentsId) -> Draft {
 fn State.has_drafts(self) -> Bool { @drafts.size() > 0 }
 
 pub fn State.discard_draft(edit self, owner: Researcher) {
+  claim @follows_by(old self, owner)
+
   draft = @drafts.get(owner.name) else return
   @drafts.remove(owner.name)
   @remove_pages(draft.entry.contents)
 }
 
 fn State.discard_all_drafts(edit self) {
+  claim @follows(old self)
+
   for draft in @drafts.all().values() { @remove_pages(draft.entry.contents) }
   @drafts.clear()
 }
 
 fn State.remove_pages(edit self, contents: ContentsId) {
-  for key in @pages.all().under(contents).keys() { @pages.remove(key) }
+  claim identical(self, State { ..old self, pages: @pages })
+  claim every key: (ContentsId, Int) {
+    identical(@pages.row(key), if key.0 == contents { none } else { (old self).pages.row(key) })
+  }
+
+  _ = @pages.remove_range(:under(contents))
 }
