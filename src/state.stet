@@ -1,5 +1,5 @@
 // The saved data. Its tables are private, so these methods decide who may see and change what.
-part ownership
+part ownership, privacy
 
 import server/rules
 import server/saved_state
@@ -118,7 +118,7 @@ pub fn State.list(self, viewer: Researcher) -> List<Listing> {
     }
   }
 
-  own_rows = @private.all().under(viewer.name).to_list()
+  own_rows = rows_of_owner(@private, viewer.name)
   own = own_rows.map(((key, entry)) => Listing {
     reference: :private(key.1),
     entry,
@@ -136,8 +136,6 @@ pub fn State.list(self, viewer: Researcher) -> List<Listing> {
     if @private.row((viewer.name, name)) is some(entry) {
       own.has(Listing { reference: :private(name), entry, owner: viewer.name })
     }
-  } by {
-    prove own_rows.map(row => row.0).has((viewer.name, name))
   }
 
   prove every name: Name {
@@ -164,7 +162,7 @@ pub fn State.alignment(self, viewer: Researcher, reference: Reference) -> Alignm
 
 fn State.dataset(self, viewer: Researcher, reference: Reference) -> Dataset {
   entry = @entry(viewer, reference)
-  dataset.restore(entry.kind, @pages.all().under(entry.contents).values())
+  dataset.restore(entry.kind, pages_of(@pages, entry.contents).map(row => row.1))
 }
 
 fn State.entry(self, viewer: Researcher, reference: Reference) -> Entry {
@@ -181,7 +179,7 @@ pub fn State.commit(edit self, author: Researcher, name: Name, shared_name: Name
 
   entry = @entry(author, :private(name))
   if @shared.has(shared_name) { fail Refusal.exists }
-  @check_quota(author, new_rows: 0)
+  check_quota(@entries_of(author), new_rows: 0)
   @shared.insert(shared_name, SharedEntry { author: author.name, entry })
 }
 
@@ -202,24 +200,75 @@ pub fn State.drop_dataset(edit self, owner: Researcher, reference: Reference) {
 }
 
 // What a researcher has loaded, saved or committed, and what they're saving now.
-fn State.entries_of(self, owner: Researcher) -> List<Entry> {
+inline fn State.entries_of(self, owner: Researcher) -> List<Entry> {
   claim every reference: Reference {
     if @kept_by(owner.name, reference) is some(entry) { result.has(entry) }
   }
 
-  var entries = @list(owner).filter(listing => listing.owner == owner.name).map(own => own.entry)
-  if @drafts.get(owner.name) is some(draft) { entries.push(draft.entry) }
+  entries_among(rows_of_owner(@private, owner.name), @shared, @drafts.get(owner.name), owner)
+}
+
+// It's given nobody else's private rows, so a quota can't give them away.
+fn entries_among(
+  own_rows: [((Text, Name), Entry)],
+  shared: store.Table<Name, SharedEntry>,
+  own_draft: Draft?,
+  owner: Researcher,
+) -> List<Entry> {
+  claim every (_, entry) in own_rows { result.has(entry) }
+  claim every name: Name {
+    if shared.row(name) is some(row) and row.author == owner.name { result.has(row.entry) }
+  }
+
+  committed = shared.all().values().filter(row => row.author == owner.name)
+  var entries = own_rows.map(row => row.1) + committed.map(row => row.entry)
+  if own_draft is some(draft) { entries.push(draft.entry) }
   entries
 }
 
 // Checks that there's room for one more name. Contents that have several names count once.
-fn State.check_quota(self, owner: Researcher, new_rows: Int) {
-  entries = @entries_of(owner)
+fn check_quota(entries: [Entry], new_rows: Int) {
   if entries.size >= max_datasets { fail Refusal.over_quota(max_datasets, "names") }
   sizes = Map.of(entries, entry => (entry.contents, entry.size))
   if sizes.values().sum() + new_rows > max_total_rows {
     fail Refusal.over_quota(max_total_rows, "rows")
   }
+}
+
+fn rows_of_owner(
+  private: store.Table<(Text, Name), Entry>,
+  owner: Text,
+) -> List<((Text, Name), Entry)> {
+  claim result.strictly_sorted((one, other) => one.0.1 < other.0.1)
+  claim every (key, entry) in result { key.0 == owner and private.row(key) == entry }
+  claim every name: Name {
+    if private.row((owner, name)) is some(entry) { result.has(((owner, name), entry)) }
+  }
+
+  rows = private.all().under(owner).to_list()
+  prove every name: Name {
+    private.row((owner, name)) is none or rows.map(row => row.0).has((owner, name))
+  }
+
+  rows
+}
+
+fn pages_of(
+  pages: store.Table<(ContentsId, Int), Page>,
+  contents: ContentsId,
+) -> List<((ContentsId, Int), Page)> {
+  claim result.strictly_sorted((one, other) => one.0.1 < other.0.1)
+  claim every (key, page) in result { key.0 == contents and pages.row(key) == page }
+  claim every number: Int {
+    if pages.row((contents, number)) is some(page) { result.has(((contents, number), page)) }
+  }
+
+  rows = pages.all().under(contents).to_list()
+  prove every number: Int {
+    pages.row((contents, number)) is none or rows.map(row => row.0).has((contents, number))
+  }
+
+  rows
 }
 
 // ## Drafts
@@ -236,7 +285,7 @@ pub fn State.begin_draft(
 
   if @private.has((owner.name, name)) { fail Refusal.exists }
   @discard_draft(owner)
-  @check_quota(owner, new_rows: size)
+  check_quota(@entries_of(owner), new_rows: size)
   @last_contents += 1
   @drafts.insert(owner.name, Draft { name, entry: Entry { kind, size, contents: @last_contents } })
   @last_contents

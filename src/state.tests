@@ -88,7 +88,7 @@ const stray = Entry { kind: :track("hg19"), size: 0, contents: 99 }
 
 // Tries a change on a store where Ann has the track t, has committed it as lab/t, and is saving u.
 // Returns "saved", or else what the log would be told.
-fn outcome_of(name: Str, work: pure fn(edit State)) -> Text {
+fn try_change(name: Str, work: pure fn(edit State)) -> Text {
   with Fs, Disk, FileInfo, FileControl = FakeDisk.new() {
     with saved_state.Store = database.open_in("data", saved_state.Options {}) {
       change(researcher.named("ann"), (edit state, ann) => {
@@ -107,8 +107,8 @@ fn outcome_of(name: Str, work: pure fn(edit State)) -> Text {
 }
 
 fn expect_only_ann(rule: Str, work: pure fn(edit State)) {
-  expect outcome_of("ann", work) == "saved"
-  for other in ["bob", "an", ""] { expect outcome_of(other, work).contains(rule) }
+  expect try_change("ann", work) == "saved"
+  for other in ["bob", "an", ""] { expect try_change(other, work).contains(rule) }
 }
 
 test "only its owner can add or remove a private dataset, or a draft" {
@@ -128,6 +128,6 @@ test "only its author can add or remove a shared name" {
 test "nothing is overwritten, even by its owner" {
   rule = "never overwritten"
   by_ann = SharedEntry { author: "ann", entry: stray }
-  expect outcome_of("ann", (edit state) => state.shared.put("t", by_ann)).contains(rule)
-  expect outcome_of("ann", (edit state) => state.private.put(("ann", "t"), stray)).contains(rule)
+  expect try_change("ann", (edit state) => state.shared.put("t", by_ann)).contains(rule)
+  expect try_change("ann", (edit state) => state.private.put(("ann", "t"), stray)).contains(rule)
 }
