@@ -63,6 +63,13 @@ pub fn is_restored_whole(saved: Dataset) -> ProofOnly<Bool> {
   )
 }
 
+pub fn Page.size(self) -> Int {
+  match self {
+    :features(features) => features.value.size
+    :blocks(blocks) => blocks.value.size
+  }
+}
+
 fn Page.as_features(self) -> Frozen<List<Feature>> {
   :features(features) = self else panic("a track's pages hold features")
   features

@@ -49,6 +49,13 @@ pub State is saved_state.Stored {
     kept_names = tx.keeps_rule("a private dataset is never overwritten", names_kept)
     proved require kept_names
 
+    // This isn't proved, since it depends on the earlier changes of the same save.
+    are_whole = after.private.all_changes(before.private, (_, _, now) => {
+      now is not some(entry) or after.count_rows(entry.contents) == entry.size
+    })
+
+    tx.guard_rule("a dataset only gets its name once all of its rows are saved", are_whole)
+
     // **Rows.** No change alters the pages of a dataset that has a name, whoever it belongs to.
     if not tx.skips_proof {
       proved require after.follows(before)
@@ -233,6 +240,10 @@ fn check_quota(entries: [Entry], new_rows: Int) {
   if sizes.values().sum() + new_rows > max_total_rows {
     fail Refusal.over_quota(max_total_rows, "rows")
   }
+}
+
+fn State.count_rows(self, contents: ContentsId) -> Int {
+  pages_of(@pages, contents).sum(row => row.1.size())
 }
 
 fn rows_of_owner(

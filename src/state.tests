@@ -1,5 +1,6 @@
 import system { FakeDisk }
 import ./researcher { Researcher }
+import ./rows
 
 // Begins a draft, and gives it two pages.
 fn State.add_draft(edit self, owner: Researcher, name: Name) -> ContentsId {
@@ -130,4 +131,21 @@ test "nothing is overwritten, even by its owner" {
   by_ann = SharedEntry { author: "ann", entry: stray }
   expect try_change("ann", (edit state) => state.shared.put("t", by_ann)).contains(rule)
   expect try_change("ann", (edit state) => state.private.put(("ann", "t"), stray)).contains(rule)
+}
+
+test "a dataset isn't given its name with a page missing or repeated" {
+  page_count = each(1, 2, 3)
+  ann = researcher.named("ann")
+  page = Page.features(Frozen.of([rows.parse_feature("chr1 0 5")]))
+  outcome = try_change("ann", (edit state) => {
+    draft = state.begin_draft(ann, "v", :track("hg38"), 2) catch _ { panic("the name is free") }
+    state.extend_draft(ann, draft, List.filled(page_count, page))
+    state.finish_draft(ann, draft)
+  })
+
+  if page_count == 2 {
+    expect outcome == "saved"
+  } else {
+    expect outcome.contains("all of its rows")
+  }
 }
