@@ -7,7 +7,7 @@ import ./paged { rows_per_page }
 
 with scenarios
 
-fn with_server(scenario: fn()) {
+pub fn with_server(scenario: fn()) {
   scenarios.run(
     main,
     settings: ["--listen", "127.0.0.1:8090", "TOKENS=ann:{token("ann")},bob:{token("bob")}"],
@@ -18,12 +18,12 @@ fn with_server(scenario: fn()) {
 fn token(researcher: Str) -> Text { "{researcher}-0123456789abcdef" }
 
 // Sends a request on the named connection, which stays open, and returns the reply's lines.
-fn send(connection: Str, request: Str) -> List<Text> {
+pub fn send(connection: Str, request: Str) -> List<Text> {
   write_bytes(connection, "{request}\n", 10s).bytes().utf8_lossy().lines().map(line => Text(line))
 }
 
 // Opens a connection for a researcher. Its name is theirs, with a suffix if they have several.
-fn sign_in(connection: Str) {
+pub fn sign_in(connection: Str) {
   expect send(connection, "AUTH {token(connection.cut('-').0)}") == ["OK"]
 }
 
@@ -32,7 +32,7 @@ fn send_rows(connection: Str, request: Str, rows: [Str]) -> List<Text> {
   send(connection, "{request}\n{rows.join("\n")}\nEND")
 }
 
-fn load(connection: Str, name_and_genome: Str, rows: [Str]) {
+pub fn load(connection: Str, name_and_genome: Str, rows: [Str]) {
   expect send_rows(connection, "LOAD {name_and_genome}", rows) == ["OK {rows.size}"]
 }
 
@@ -47,7 +47,7 @@ fn open(connection: Str, query: Str) -> Text {
 }
 
 // Runs a query, and returns all of its rows.
-fn result_of(connection: Str, query: Str) -> List<Text> {
+pub fn result_of(connection: Str, query: Str) -> List<Text> {
   lines = send(connection, "FETCH {open(connection, query)}")
   rows = lines.filter_map(line => line.strip_prefix("ROW ").map(row => Text(row)))
   expect lines[rows.size..] == ["OK {rows.size} done"]

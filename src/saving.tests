@@ -1,0 +1,135 @@
+// Saves that take several batches, through the real server.
+import tasks
+import server/scenarios { kill, power_loss, set_disk_fault, start, stored_rows, wait, write_bytes }
+import ./main { load, result_of, send, sign_in, with_server }
+import ./paged { rows_per_page }
+
+with scenarios
+
+// This fills one batch, and part of a page in the next.
+const size = pages_per_change * (rows_per_page + 1)
+const page_count = pages_per_change + 1
+
+// The three ways to make a dataset. Each makes Ann's "big", with `size` rows.
+type Way = load | align | save
+
+// Loads what it needs, and returns the request that makes the dataset.
+fn Way.prepare(self) -> Text {
+  sign_in("ann")
+  match self {
+    :load => "LOAD big hg38\n{unit_rows(size).join("\n")}\nEND"
+    :align => {
+      load("ann", "all hg19", ["c 0 {size + 1}"])
+      blocks = List.filled_by(size, n => "c {n} {n + 1} d {n} {n + 1} +")
+      "ALIGN big hg19 hg38\n{blocks.join("\n")}\nEND"
+    }
+    :save => {
+      load("ann", "units hg38", unit_rows(rows_per_page + 1))
+      load("ann", "stack hg38", List.filled(pages_per_change, "c 0 {size}"))
+      "OVERLAP units stack\nSAVE 1 big"
+    }
+  }
+}
+
+fn unit_rows(count: Int) -> List<Text> { List.filled_by(count, n => "c {n} {n + 1} . .") }
+
+fn Way.expect_every_row(self, connection: Str) {
+  match self {
+    :load => { expect result_of(connection, "SCAN big") == unit_rows(size) }
+    // Each block continues the one before, so any that's missing would split the feature.
+    :align => {
+      expect result_of(connection, "TRANSLATE all big") == [
+        "c 0 {size + 1} . . 1/2 0 {size} mapped d 0 {size} . . forward",
+        "c 0 {size + 1} . . 2/2 {size} {size + 1} lost",
+      ]
+    }
+    :save => {
+      expect result_of(connection, "SCAN big")
+        == unit_rows(rows_per_page + 1).flat_map(row => List.filled(pages_per_change, row))
+    }
+  }
+}
+
+fn is_listed(connection: Str) -> Bool {
+  send(connection, "LIST").any(line => line.starts_with("ROW big "))
+}
+
+test "a crash before, between or after the batches of a save leaves nothing behind" {
+  with_server(() => {
+    way = each(Way.all)
+    request = way.prepare()
+    pages_before = stored_rows("pages").size
+
+    // With each change taking a second, the crash can be timed to come just after any of them.
+    (changes, pages_written) = each((1, 0), (2, pages_per_change), (3, page_count))
+    set_disk_fault(:slow(1s))
+    _ = write_bytes("ann", "{request}\n", 200ms)
+    wait(1s * changes)
+    power_loss()
+    set_disk_fault(:ok)
+    expect stored_rows("drafts").size == 1
+    expect stored_rows("pages").size == pages_before + pages_written
+
+    start([])
+    sign_in("ann-2")
+    expect not is_listed("ann-2")
+    expect stored_rows("drafts").is_empty() and stored_rows("pages").size == pages_before
+    expect send("ann-2", request).last() == "OK {size}"
+    way.expect_every_row("ann-2")
+  })
+}
+
+// A test that calls this runs many times, each with a different fault inside `simulate`: a crash,
+// a power loss, a full disk or a failed sync.
+fn expect_whole_or_absent(way: Way) {
+  request = way.prepare()
+  pages_before = stored_rows("pages").size
+  reply = simulate(() => send("ann", request))
+  wait(10s)  // On a slow disk, the save goes on after its client has stopped waiting.
+
+  sign_in("ann-2")
+  if is_listed("ann-2") {
+    expect not reply.any(line => line.starts_with("ERR unsaved"))
+  } else {
+    expect not reply.has("OK {size}")
+    expect send("ann-2", request).last() == "OK {size}"
+  }
+
+  power_loss()
+  start([])
+  sign_in("ann-3")
+  way.expect_every_row("ann-3")
+
+  // Nothing is left of a save that failed.
+  expect stored_rows("drafts").is_empty() and stored_rows("pages").size == pages_before + page_count
+}
+
+test "whatever fails, a large LOAD is saved whole or not at all" {
+  with_server(() => expect_whole_or_absent(:load))
+}
+
+test "whatever fails, a large ALIGN is saved whole or not at all" {
+  with_server(() => expect_whole_or_absent(:align))
+}
+
+test "whatever fails, a large SAVE is saved whole or not at all" {
+  with_server(() => expect_whole_or_absent(:save))
+}
+
+test "large saves that are made at once, beside a drop, each keep their own rows" {
+  with_server(() => {
+    researchers = ["ann", "bob"]
+    for connection in ["ann", "bob", "ann-2"] { sign_in(connection) }
+    load("ann", "old hg38", ["c 0 5"])
+    rows = researchers.map(name => List.filled_by(size, n => "c {n} {n + 1} {name} ."))
+    simulate(only: [], () => {
+      _ = tasks.all(
+        () => load("ann", "t hg38", rows[0]),
+        () => load("bob", "t hg38", rows[1]),
+        () => { expect send("ann-2", "DROP old") == ["OK"] },
+      )
+    })
+
+    for at, name in researchers { expect result_of(name, "SCAN t") == rows[at] }
+  })
+}
