@@ -90,6 +90,8 @@ pub fn Chart.new(blocks: [Block]) -> Chart {
   for at, block in blocks {
     // The chart is finished up to the latest block's start, since no later block can affect that.
     invariant tile(pieces, 0, if at == 0 { 0 } else { blocks[at - 1].span.start })
+
+    // What's charted so far is right, and the front stands for every block that has begun.
     invariant are_right(pieces, blocks) and is_front(front, blocks, at)
 
     advance(edit pieces, blocks, front, at, block.span.start)

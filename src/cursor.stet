@@ -46,10 +46,8 @@ pub fn Cursor.next_row(edit self) -> Row? {
   claim if succeeds and result is none { @given == old @given and @has_given_all() }
 
   if not @has_more() { return none }
-  spec before = waiting(@current)
   edit current = try @current
   row = Row { feature: current.feature, finding: try current.unsent.pop() }
-  prove before == [row] + waiting(@current)
   @given = proof_only(@given + [row])
   row
 }

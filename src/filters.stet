@@ -5,8 +5,7 @@ pub proof fn keeps_range<T: Exact>(items: [T], first: Int, end: Int, keep: fn(T)
   require every at in 0..items.size { keep(items[at]) == (first <= at < end) }
   claim identical(items.filter(keep), items[first..end])
 
-  prove identical(items, items[..first] + items[first..end] + items[end..])
-
+  // Nothing passes before the range, everything does in it, and nothing does after it.
   filter_none(items[..first], keep)
   filter_all(items[first..end], keep)
   filter_none(items[end..], keep)
@@ -27,9 +26,7 @@ pub proof fn keeps_picks<T: Exact>(items: [T], picks: [Int], keep: fn(T) -> Bool
 
   last = items.last() else return
   rest = items[..items.size - 1]
-  prove identical(items, rest + [last])
   if keep(last) {
-    prove picks[picks.size - 1] == rest.size
     keeps_picks(rest, picks[..picks.size - 1], keep)
   } else {
     keeps_picks(rest, picks, keep)

@@ -95,5 +95,16 @@ pub fn private_data_changes_no_outcome(
 
   first = outcome_of(edit one, viewer, use)
   second = outcome_of(edit other, viewer, use)
+
+  // Taking one use at a time keeps the search short.
+  prove identical(first, second) by {
+    prove if use is :list { identical(first, second) }
+    prove if use is :track(_) { identical(first, second) }
+    prove if use is :alignment(_) { identical(first, second) }
+    prove if use is :commit(_, _) { identical(first, second) }
+    prove if use is :drop(_) { identical(first, second) }
+    prove if use is :begin_draft(_, _, _) { identical(first, second) }
+  }
+
   proof_only(identical(first, second))
 }

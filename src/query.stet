@@ -128,7 +128,6 @@ fn find_overlaps(feature: Feature, others: Run, index: OverlapIndex) -> List<Fin
   spec expected = all.filter(other => other.span.overlaps(feature.span))
   prove if index.spans == spans_of(all) { filters.are_picked(expected, all, found) } by {
     prove every at in 0..all.size { found.has(at) == all[at].span.overlaps(feature.span) }
-    prove every at in found { 0 <= at < all.size }
     filters.keeps_picks(all, found, other => other.span.overlaps(feature.span))
   }
 
@@ -161,8 +160,6 @@ fn find_upstream(gene: Feature, others: Run, index: UpstreamIndex) -> List<Findi
   spec all = others.items()
   spec expected = all.filter(other => answers.is_nearest(gene, other, all))
   prove if index.spans == spans_of(all) { filters.are_picked(expected, all, nearest) } by {
-    prove every at in 0..all.size { nearest.has(at) == answers.is_nearest(gene, all[at], all) }
-    prove every at in nearest { 0 <= at < all.size }
     filters.keeps_picks(all, nearest, other => answers.is_nearest(gene, other, all))
   }
 

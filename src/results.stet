@@ -144,7 +144,6 @@ pub fn collect(query: Query, max_features: Int) -> Results {
 
   var cursor = Cursor(query), features = List<Feature>(), tally = Tally {}
   loop {
-    invariant identical(cursor.query, query)
     invariant are_kept_as(cursor.given, features) and tally.counts(cursor.given)
 
     row = cursor.next_row() else break

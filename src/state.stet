@@ -246,6 +246,7 @@ fn State.count_rows(self, contents: ContentsId) -> Int {
   pages_of(@pages, contents).sum(row => row.1.size())
 }
 
+// An owner's private datasets, in order of name.
 fn rows_of_owner(
   private: store.Table<(Text, Name), Entry>,
   owner: Text,
@@ -256,14 +257,10 @@ fn rows_of_owner(
     if private.row((owner, name)) is some(entry) { result.has(((owner, name), entry)) }
   }
 
-  rows = private.all().under(owner).to_list()
-  prove every name: Name {
-    private.row((owner, name)) is none or rows.map(row => row.0).has((owner, name))
-  }
-
-  rows
+  private.all().under(owner).to_list()
 }
 
+// Every page of one dataset, in order, and no other.
 fn pages_of(
   pages: store.Table<(ContentsId, Int), Page>,
   contents: ContentsId,

@@ -58,14 +58,12 @@ proof fn pieces_add_up(translation: Translation, answered: [Answer]) {
   last = answered.last() else return
   earlier = answered[..answered.size - 1]
   pieces_add_up(translation, earlier)
-  prove answered == earlier + [last]
   prove answers.rows_of(answered) == answers.rows_of(earlier) + last.rows()
   pieces = answers.pieces_in(last.findings)
   pieces_line_up(translation, last)
   chart.adds_up(pieces, last.feature.span.start, last.feature.span.end)
   prove last.rows().map(row => size_of_piece(row))
     == pieces.map(piece => piece.span.end - piece.span.start)
-  prove last.rows().sum(row => size_of_piece(row)) == last.feature.span.size()
 }
 
 proof fn kept_pieces_add_up(rows: [Row], saved: [Feature]) {
@@ -73,7 +71,6 @@ proof fn kept_pieces_add_up(rows: [Row], saved: [Feature]) {
   claim length_of(saved) == rows.sum(row => mapped_in(row))
 
   kept = rows.filter(row => is_kept(row))
-  prove every row in kept { row.finding is :piece(_, _, _) }
   prove saved.map(feature => feature.span.size()) == kept.map(row => mapped_in(row))
   filter_sum(rows, row => is_kept(row), row => mapped_in(row))
 }
@@ -131,7 +128,6 @@ proof fn is_saved(
     position,
     pieces[number].fate,
   )
-  prove pieces[number].fate == :mapped(route)
   row = answer.rows()[number]
   prove answers.rows_of(answered).has(row)
   kept = answers.rows_of(answered).filter(other => is_kept(other))
@@ -183,7 +179,6 @@ proof fn has_source(
   pieces_line_up(translation, answer)
   pieces = answers.pieces_in(answer.findings)
   :mapped(route) = pieces[number].fate else return
-  prove route.carries(answer.feature, pieces[number].span, saved[at])
   position = if route.is_reversed { route.offset - 1 - place } else { place - route.offset }
   prove route.send(position) == place
   prove pieces[number].span.holds(position)
