@@ -72,26 +72,37 @@ A query goes through its first track in order of chromosome, start and end. Each
 | `UPSTREAM GENES OTHER` | `nearest FEATURE DISTANCE`, once for each tie, or `none`, or `unstranded` | the nearest feature |
 | `TRANSLATE TRACK ALIGNMENT` | `PIECE/PIECES START END`, and then `mapped FEATURE forward`, `mapped FEATURE reversed`, `ambiguous` or `lost` | a mapped piece, on the new version |
 
-A request that gets `ERR` changes nothing, except that after `ERR unsure`, or no reply, it may have been saved whole. `LIST` will tell.
+A request that gets `ERR` changes nothing, except that after `ERR unsure`, or no reply, it may have been saved whole. `LIST` will tell, but a save goes on after its connection is lost, so give it time to end.
 
 ## Limits
 A track or an alignment has up to 2,000,000 rows, and a researcher may keep 1,000 names and 20,000,000 rows. A connection may have 32 cursors. A fetched result can be of any size. Tracks are held in memory as well as on disk, at about 150 MB for a million features. The largest takes about 5 seconds to load and 1 or 2 to query. If its rows are all on one chromosome, a query can hold up other clients for most of a second.
 
 ## What's proved
-These are about the functions that answer for one feature, given the other stretches on its chromosome.
-- Two stretches overlap exactly when they share a position, so touching never counts. The search finds each overlapping stretch once, and no others.
-- Subtraction leaves exactly the positions that nothing covers, each once.
-- The upstream search finds exactly the nearest stretches on the side that the gene's direction says, and none that overlaps the gene.
-- A translation puts every position of a feature in exactly one piece. The piece is lost if no block holds the position, ambiguous if two disagree about it, and otherwise mapped as its blocks say. A block's positions keep their order, or are mirrored if it's reversed.
+**Queries.** src/answers.stet says what each has to find, in terms of whole tracks. A cursor gives exactly those rows, each once, for every feature of its first track, wherever the pages and the fetches end.
+- `OVERLAP` finds each feature on the same chromosome that shares a position, and no others, so touching never counts.
+- `SUBTRACT` leaves exactly the positions that nothing covers, each once.
+- `UPSTREAM` finds exactly the nearest features on the side that the gene's direction says, each tie once, and none that overlaps the gene.
+- `TRANSLATE` puts every position of a feature in exactly one piece. The piece is lost if no block holds the position, ambiguous if two disagree about it, and otherwise mapped as its blocks say. A block's positions keep their order, or in a reversed one are mirrored, and the strand is turned around.
 
-The pair of tracks that a comparison takes is always on one genome version, and the alignment that a translation takes is always from its track's version.
+**Saved results.** `SAVE` makes its track of what the table above says of each row. A translation's three totals add up to the length of its track. Its saved pieces hold the new place of every mapped position and nothing else, and their lengths add up to the mapped total.
 
-## What's checked at run time, or only tested
-Every change is checked not to overwrite something that was committed.
+Those proofs begin with parsed rows, and end before a row is written as text or a track is handed to the store. They suppose that the second track, or the alignment, is in order. It's proved to be so when it's made, with no row lost or repeated, and to be the same when it's put together from its pages. That the store is given those pages in order, and keeps them, is only tested.
 
-The rest is only tested:
-- Reading and writing rows, picking out a chromosome, cursors, and turning a reversed piece's strand around. Each query is compared with a model that looks at one position at a time.
-- What `SAVE` keeps, its totals, and the version that it gives the new track.
-- Sign-in, privacy and quotas.
-- That a save is whole or absent, and is kept once it's confirmed, under simulated crashes and disk faults.
+**Versions.** The two tracks of a comparison are always on one genome version, and the alignment of a translation is always from its track's version. `SAVE` makes its track on the version of the tracks that were compared, or on the one that the alignment leads to.
+
+**Privacy.**
+- What `LIST` finds, the tracks that a query is given, and whether and why the saved data refuses a query, a `COMMIT`, a `DROP` or a new name, are the same whatever other researchers keep privately. That includes the quotas. `LIST` finds all that's yours or shared, and nothing else.
+- A change that's made for a researcher adds and removes only their own private names, and only shared names that they're the author of. No name is overwritten.
+- No change alters the rows of anything that has a name, or of another researcher's unfinished save, and no two researchers' names lead to the same stored rows.
+
+These trust sign-in, each command to pass on who has signed in, and the store's library. The first covers the uses that src/privacy.stet lists, one at a time. The last is proved from an empty store on, and isn't checked of data that an earlier version saved. None covers timing or memory, which researchers share, so a slow reply or `ERR full` can show that others are using the server.
+
+## What's checked at run time
+A change is refused if it gives a track or an alignment its name with more or fewer rows saved than it should have. The proved rules about whose names a change may touch, and about overwriting, are checked on every change too.
+
+## What's only tested
+- Reading requests and rows, and writing replies. Each query is compared, from text to text, with a model that looks at one position at a time, also across the edges of pages.
+- That a command acts on the names that it was given, that a valid one is accepted, and that a track keeps its version in the store. Two researchers' replies are compared with a model that keeps their data apart, through restarts.
+- Sign-in, that a cursor belongs to its connection, and the sizes of the quotas.
+- That a save is whole or absent, is kept once it's confirmed, and leaves nothing behind if it fails. A large `LOAD`, `ALIGN` and `SAVE` each lose power before, between and after their batches, and get a sample of simulated crashes and disk faults.
 - The largest sizes and a shortage of memory, by the scripts in test/ and slow/.
