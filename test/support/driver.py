@@ -1,5 +1,6 @@
 """Starts the built server and talks to it. PROGRAM and PORT come from the environment."""
 import os
+import resource
 import socket
 import subprocess
 import time
@@ -11,11 +12,16 @@ def token(researcher):
     return f"{researcher}-0123456789abcdef"
 
 
-def start_server(**settings):
+def start_server(max_files=None, **settings):
+    def limit_files():
+        if max_files is not None:
+            resource.setrlimit(resource.RLIMIT_NOFILE, (max_files, max_files))
+
     server = subprocess.Popen(
         [os.environ["PROGRAM"], "--listen", f"127.0.0.1:{PORT}", "--data", "data"],
         env={**os.environ, **settings, "TOKENS": f"ann:{token('ann')},bob:{token('bob')}"},
         stdout=subprocess.PIPE,
+        preexec_fn=limit_files,
     )
     assert server.stdout.readline().startswith(b"listening"), "the server didn't start"
     return server
