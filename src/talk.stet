@@ -36,6 +36,10 @@ pub fn handle_connection(edit connection: listener.Connection, tokens: config.To
 }
 
 fn sign_in(edit connection: listener.Connection, tokens: config.Tokens) -> Researcher {
+  // **Strangers.** A full listener only makes room by ending clients that nothing has been read
+  // from. So a client's first line has to sign it in or end its connection.
+  claim listener.Connection.read_line.calls.size <= 1
+
   token = protocol.parse_sign_in(read_request_line(edit connection))
   researcher.sign_in(connection.socket, token, tokens)
 }
