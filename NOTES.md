@@ -17,6 +17,7 @@ SPEC.md is a short brief, so these were decided here.
 5. Subtraction leaves exactly the positions that the other track doesn't cover.
 6. Nobody else can see or change my private tracks, or remove what I've shared.
 7. A track is saved whole or not at all, and once I'm told that it's saved, a crash doesn't lose it.
+8. Someone without a token can't hold a connection for more than a few seconds while a researcher needs it.
 
 ## Other rules
 - A track's, an alignment's or a genome's name is 1 to 64 letters, digits, dots, dashes and underscores. A chromosome's or a feature's is 1 to 100 printable ASCII characters. All are compared exactly, so `chr1` isn't `1`, and `hg38` isn't `GRCh38`.
@@ -30,5 +31,6 @@ SPEC.md is a short brief, so these were decided here.
 - SAVE makes a feature of each row without merging them, so a feature that's upstream of two genes is saved twice. A result that's too large is refused whole.
 - A commit takes one of its author's 1,000 names, but its rows aren't counted a second time.
 - A researcher's loads and saves take turns. One that waits 5 minutes for its turn gets `ERR busy`.
+- Blank lines between requests are skipped, but one before `AUTH` is a failed sign-in.
 - The connection is closed after a failed sign-in, an unknown command or a line of over 4,096 bytes. It's also closed after 30 seconds of silence before signing in, an hour of it between requests or a minute within one, and if one request takes 15 minutes to arrive.
 - A connection whose cursors take over 2 GiB, or more memory than the server has left, is reset without a reply.

@@ -48,7 +48,7 @@ A request is a line of words. Its reply is any number of `ROW` lines, and then `
 
 | Request | What it does | After `OK` |
 |-|-|-|
-| `AUTH TOKEN` | Signs in. It has to come first | |
+| `AUTH TOKEN` | Signs in. It has to be the first line | |
 | `LOAD NAME GENOME` | Saves the features that follow, up to a line `END` | their number |
 | `ALIGN NAME FROM TO` | Saves the blocks that follow, up to a line `END` | their number |
 | `LIST` | Sends `NAME track GENOME ROWS OWNER` or `NAME alignment FROM TO ROWS OWNER` for each | their number |
@@ -97,12 +97,14 @@ Those proofs begin with parsed rows, and end before a row is written as text or 
 
 These trust sign-in, each command to pass on who has signed in, and the store's library. The first covers the uses that src/privacy.stet lists, one at a time. The last is proved from an empty store on, and isn't checked of data that an earlier version saved. None covers timing or memory, which researchers share, so a slow reply or `ERR full` can show that others are using the server.
 
+**Sign-in.** At most one line is read before a client is signed in or turned away. That a full server then makes room for a researcher, by ending clients that haven't sent that line, is only tested.
+
 ## What's checked at run time
 A change is refused if it gives a track or an alignment its name with more or fewer rows saved than it should have. The proved rules about whose names a change may touch, and about overwriting, are checked on every change too.
 
 ## What's only tested
 - Reading requests and rows, and writing replies. Each query is compared, from text to text, with a model that looks at one position at a time, also across the edges of pages.
 - That a command acts on the names that it was given, that a valid one is accepted, and that a track keeps its version in the store. Two researchers' replies are compared with a model that keeps their data apart, through restarts.
-- Sign-in, that a cursor belongs to its connection, and the sizes of the quotas.
+- Checking a token, that a cursor belongs to its connection, and the sizes of the quotas.
 - That a save is whole or absent, is kept once it's confirmed, and leaves nothing behind if it fails. A large `LOAD`, `ALIGN` and `SAVE` each lose power before, between and after their batches, and get a sample of simulated crashes and disk faults.
 - The largest sizes and a shortage of memory, by the scripts in test/ and slow/.

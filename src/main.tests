@@ -70,6 +70,7 @@ test "nothing is run for a client without a valid token" {
     request = "LOAD t hg38\nchr1 0 5\nEND"
     expect last_words("first", request) == "ERR auth send AUTH TOKEN first\n"
     expect last_words("second", "AUTH ann\n{request}") == "ERR auth that token isn't valid\n"
+    expect last_words("third", "") == "ERR auth send AUTH TOKEN first\n"
   })
 }
 

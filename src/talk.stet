@@ -72,7 +72,8 @@ fn answer_request(edit connection: listener.Connection, edit session: Session) -
 }
 
 fn read_command(edit connection: listener.Connection) -> Command {
-  line = read_request_line(edit connection)
+  var line = read_request_line(edit connection)
+  while line.is_blank() { line = read_request_line(edit connection) }
   protocol.parse(line) catch refusal {
     if protocol.has_rows(line) { upload.refuse(edit connection, refusal) }
     fail refusal
@@ -80,11 +81,8 @@ fn read_command(edit connection: listener.Connection) -> Command {
 }
 
 fn read_request_line(edit connection: listener.Connection) -> Text {
-  loop {
-    connection.mark_idle()  // A shutdown doesn't wait for a connection that is between requests.
-    line = connection.read_line(max_line_size).utf8_lossy()
-    if not line.is_blank() { return line }
-  }
+  connection.mark_idle()  // A shutdown doesn't wait for a connection that is between requests.
+  connection.read_line(max_line_size).utf8_lossy()
 }
 
 fn report_failed_save(failure: error.Error) -> Text {
