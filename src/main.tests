@@ -129,6 +129,15 @@ test "a load that's refused saves nothing, and none of its rows is run as a comm
   })
 }
 
+test "a row with an empty column is refused, and its other columns aren't moved up" {
+  with_server(() => {
+    sign_in("ann")
+    row = each("chr1\t100\t200\t\t+", "\t100\t200\t300", "chr1\t\t200\t300\t+")
+    expect send_rows("ann", "LOAD t hg38", ["chr1\t0\t5\tg\t+", row])
+      == ["ERR row line 2: a column is empty (write . for a missing name)"]
+  })
+}
+
 test "a load that's cut off saves nothing" {
   with_server(() => {
     for connection in ["ann-1", "ann-2"] { sign_in(connection) }
