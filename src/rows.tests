@@ -42,3 +42,41 @@ test "a feature that's written reads back the same" (span: Span, strand: Strand)
   written = Feature { chromosome: "HLA-A*01:01", span, name: "a|b", strand }
   expect parse_feature(format_feature(written)) == written
 }
+
+// ## Columns
+// Most of these would be valid in several columns, so a row can still parse if they're moved.
+table Cell | text: Str {
+  empty    | ""
+  spaces   | "  "
+  low      | "100"
+  middle   | "200"
+  high     | "300"
+  plus     | "+"
+}
+
+// Every row of this many cells.
+fn rows_of_cells(count: Int) -> List<List<Cell>> {
+  if count == 0 { return [[]] }
+  rows_of_cells(count - 1).flat_map(row => Cell.all.map(cell => row + [cell]))
+}
+
+fn tabbed(cells: [Cell]) -> Text { cells.map(cell => cell.text).join("\t") }
+
+fn column(cells: [Cell], at: Int) -> Text {
+  cell = cells.get(at) else return "."
+  if cell.text.is_blank() { "." } else { cell.text }
+}
+
+test "each field of a feature comes from its own column, or the row is refused" {
+  for cells in rows_of_cells(each(3..=6)) {
+    parsed = parse_feature(tabbed(cells)) catch _ { continue }
+    expect format_feature(parsed) == List.filled_by(5, at => column(cells, at)).join(" ")
+  }
+}
+
+test "a block is refused if any of its columns is empty, even with a column to spare" {
+  var cells: List<Cell> = [:low, :low, :middle, :low, :middle, :high, :plus]
+  _ = parse_block(tabbed(cells))
+  cells.insert(each(0..cells.size), each(Cell.empty, Cell.spaces))
+  expect parse_block(tabbed(cells)) fails _
+}
