@@ -23,6 +23,7 @@ SPEC.md is a short brief, so these were decided here.
 - A track's, an alignment's or a genome's name is 1 to 64 letters, digits, dots, dashes and underscores. A chromosome's or a feature's is 1 to 100 printable ASCII characters. All are compared exactly, so `chr1` isn't `1`, and `hg38` isn't `GRCh38`.
 - A position is at most 1,000,000,000,000. The server doesn't know chromosomes' lengths, and none is circular. A stretch with no positions is refused.
 - One bad row refuses the whole load, and the reply gives its line, counted from the one after the request. Blank lines, and rows that begin with `#`, are skipped. Repeated rows are kept.
+- Spaces and tabs both separate a row's fields, so a name can't have a space. A row that begins with a tab, or has two tabs with no field between them, is refused, since a column is missing. Tabs at its end are ignored.
 - A name that's in use is never replaced. Drop it first.
 - Only UPSTREAM's genes have their strand taken into account. A distance is the number of positions between the two features.
 - An alignment works in one direction, and its two versions have to differ.

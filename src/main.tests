@@ -107,7 +107,7 @@ test "a shutdown doesn't wait for an idle client" {
 test "a track's name is taken for its owner alone, even after a power failure" {
   with_server(() => {
     sign_in("ann")
-    expect send_rows("ann", "LOAD t hg38", ["# peaks", "", "chr1 0 5"]) == ["OK 1"]
+    expect send_rows("ann", "LOAD t hg38", ["# peaks", "", "\t# a", " \t", "chr1 0 5"]) == ["OK 1"]
 
     power_loss()
     start([])

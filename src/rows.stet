@@ -10,7 +10,7 @@ import ./track { Feature, Strand }
 // ## Reading
 
 pub fn parse_feature(line: [u8]) -> Feature {
-  match line.words().list() {
+  match fields_of(line) {
     [chromosome, start, end] => feature(chromosome, start, end, ".", ".")
     [chromosome, start, end, name] => feature(chromosome, start, end, name, ".")
     [chromosome, start, end, name, strand] => feature(chromosome, start, end, name, strand)
@@ -29,13 +29,22 @@ fn feature(chromosome: [u8], start: [u8], end: [u8], name: [u8], strand: [u8]) -
 
 pub fn parse_block(line: [u8]) -> Block {
   [chromosome, start, end, new_chromosome, new_start, new_end, direction] =
-    line.words().list() else fail RowProblem.block_fields
+    fields_of(line) else fail RowProblem.block_fields
   span = parse_span(start, end)
   target = parse_span(new_start, new_end)
   if span.size() != target.size() { fail RowProblem.unequal_sizes }
   if direction != "+" and direction != "-" { fail RowProblem.direction }
   route = alignment.route_between(span, parse_label(new_chromosome), target, direction == "-")
   Block { chromosome: parse_label(chromosome), span, route }
+}
+
+// An empty column between tabs has no word, so the next one would be read in its place.
+fn fields_of(line: [u8]) -> List<[u8]> {
+  if line.trim_end().split('\t').any(column => column.trim().is_empty()) {
+    fail RowProblem.empty_column
+  }
+
+  line.words().list()
 }
 
 fn parse_label(word: [u8]) -> Label {

@@ -1,6 +1,7 @@
 test "a feature's name and strand are optional, and tabs separate fields as spaces do" {
   gene = Feature { chromosome: "chr1", span: Span { start: 0, end: 5 }, name: "g", strand: :minus }
   expect parse_feature("chr1\t0  5 g\t-") == gene
+  expect parse_feature(" chr1\t0\t5\tg\t-\t\t") == gene
   expect parse_feature("chr1 0 5 g") == Feature { ..gene, strand: :unstranded }
   expect parse_feature("chr1 0 5") == Feature { ..gene, name: ".", strand: :unstranded }
 }

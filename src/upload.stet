@@ -14,7 +14,7 @@ pub fn read_rows<T: Owned>(
   var rows = List<T>(), line_number = 0
   while next_line(edit connection) is some(line) {
     line_number += 1
-    if line.is_empty() or line.starts_with("#") { continue }
+    if line.trim().is_empty() or line.trim().starts_with("#") { continue }
     room.check_for_row(rows.size, max_rows) catch refusal { refuse(edit connection, refusal) }
     row = parse(line) catch problem { refuse(edit connection, :bad_row(line_number, problem)) }
     rows.push(row)
@@ -31,5 +31,5 @@ pub fn refuse(edit connection: listener.Connection, refusal: Refusal) -> never {
 
 fn next_line(edit connection: listener.Connection) -> List<u8>? {
   line = connection.read_line(max_line_size)
-  if line.trim() == "END" { none } else { copy line.trim() }
+  if line.trim() == "END" { none } else { line }
 }
