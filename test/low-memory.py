@@ -9,10 +9,15 @@ def stacked(count):
     return b"chr1 0 5 peak +\n" * count
 
 
+def long_named(count):
+    return f"{'c' * 100} 0 5 {'p' * 100} +\n".encode() * count
+
+
 server = start_server(STET_MEMORY="200M")
 try:
     ann = Client("ann")
     ann.expect("LOAD huge hg38", FULL, stacked(2_000_000))
+    ann.expect("LOAD wide hg38", FULL, long_named(250_000))
     ann.expect("LOAD stack hg38", "OK 1400", stacked(1_400))
     ann.expect("OVERLAP stack stack", "OK 1")
     ann.expect("SAVE 1 squared", FULL)
