@@ -6,6 +6,7 @@ import subprocess
 import time
 
 PORT = int(os.environ["PORT"])
+RESEARCHERS = ["ann", "bob", "cy", "di", "ed", "flo"]
 
 
 def token(researcher):
@@ -17,9 +18,10 @@ def start_server(max_files=None, **settings):
         if max_files is not None:
             resource.setrlimit(resource.RLIMIT_NOFILE, (max_files, max_files))
 
+    tokens = ",".join(f"{name}:{token(name)}" for name in RESEARCHERS)
     server = subprocess.Popen(
         [os.environ["PROGRAM"], "--listen", f"127.0.0.1:{PORT}", "--data", "data"],
-        env={**os.environ, **settings, "TOKENS": f"ann:{token('ann')},bob:{token('bob')}"},
+        env={**os.environ, **settings, "TOKENS": tokens},
         stdout=subprocess.PIPE,
         preexec_fn=limit_files,
     )
