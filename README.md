@@ -75,7 +75,7 @@ A query goes through its first track in order of chromosome, start and end. Each
 A request that gets `ERR` changes nothing, except that after `ERR unsure`, or no reply, it may have been saved whole. `LIST` will tell, but a save goes on after its connection is lost, so give it time to end.
 
 ## Limits
-A track or an alignment has up to 2,000,000 rows, and a researcher may keep 1,000 names and 20,000,000 rows. A connection may have 32 cursors. A fetched result can be of any size. Tracks are held in memory as well as on disk, at about 150 MB for a million features. The largest takes about 5 seconds to load and 1 or 2 to query. If its rows are all on one chromosome, a query can hold up other clients for most of a second.
+A track or an alignment has up to 2,000,000 rows, and a researcher may keep 1,000 names and 20,000,000 rows. A connection may have 32 cursors. A fetched result can be of any size. Tracks are held in memory as well as on disk, at about 150 MB for a million features, or twice that with the longest names. A load or a save gets `ERR full` unless about four times as much is free, beside what others in progress need. The largest takes about 5 seconds to load and 1 or 2 to query. If its rows are all on one chromosome, a query can hold up other clients for most of a second.
 
 ## What's proved
 **Queries.** src/answers.stet says what each has to find, in terms of whole tracks. A cursor gives exactly those rows, each once, for every feature of its first track, wherever the pages and the fetches end.
@@ -107,4 +107,4 @@ A change is refused if it gives a track or an alignment its name with more or fe
 - That a command acts on the names that it was given, that a valid one is accepted, and that a track keeps its version in the store. Two researchers' replies are compared with a model that keeps their data apart, through restarts.
 - Checking a token, that a cursor belongs to its connection, and the sizes of the quotas.
 - That a save is whole or absent, is kept once it's confirmed, and leaves nothing behind if it fails. A large `LOAD`, `ALIGN` and `SAVE` each lose power before, between and after their batches, and get a sample of simulated crashes and disk faults.
-- The largest sizes and a shortage of memory, by the scripts in test/ and slow/.
+- The largest sizes, and a shortage of memory while several researchers save at once, by the scripts in test/ and slow/.

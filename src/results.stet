@@ -7,7 +7,7 @@ import ./chart
 import ./cursor { Cursor }
 import ./genomes { Translation }
 import ./query { Query, Row }
-import ./room
+import ./room { Room }
 import ./track { Feature }
 
 // Numbers of positions, over all the features of a translation.
@@ -122,7 +122,7 @@ spec fn is_mapped_to(translation: Translation, piece: Feature, place: Int) -> Bo
 // ## Collecting
 
 // Runs the whole query. It fails rather than return part of the result.
-pub fn collect(query: Query, max_features: Int) -> Results {
+pub fn collect(query: Query, edit room: Room) -> Results {
   // **Saving.** Every row is kept or left out as README.md says, and every piece is counted.
   claim if succeeds {
     answers.are_all_answers(query, result.answered)
@@ -149,7 +149,7 @@ pub fn collect(query: Query, max_features: Int) -> Results {
     row = cursor.next_row() else break
     tally.count(row)
     feature = feature_of(row) else continue
-    room.check_for_row(features.size, max_features)
+    room.add_row(feature.chromosome.size + feature.name.size)
     features.push(feature)
   }
 

@@ -11,6 +11,7 @@ test "a result that's over the limit is refused, and not cut short" {
   }
 
   query = Query.scan(Track("hg38", List.filled(3, feature)))
-  expect collect(query, 3).features.size == 3
-  expect collect(query, 2) fails Refusal.too_large(2)
+  var enough = Room(3), too_little = Room(2)
+  expect collect(query, edit enough).features.size == 3
+  expect collect(query, edit too_little) fails Refusal.too_large(2)
 }

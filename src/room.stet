@@ -1,15 +1,45 @@
-// Decides whether a dataset that's being made may grow.
+// Decides whether a dataset that's being made may grow. Memory is checked early, so that the client
+// gets a reply. If it really ran out, the connection would just be reset.
 import server/config
 import ./refusal { Refusal }
 
-// About what a row takes while it's sorted and saved.
-const bytes_per_row = 512
-const rows_between_memory_checks = 1_024
+// About what a row takes while it's sorted and saved. Its text is held in several places at once.
+const bytes_per_row = 448
+const copies_of_text = 3
 
-// Fails unless there's room for one more row. Memory is checked early, so that the client gets a
-// reply. If it really ran out, the connection would just be reset.
-pub fn check_for_row(rows_so_far: Size, max_rows: Int) {
-  if rows_so_far >= max_rows { fail Refusal.too_large(max_rows) }
-  if rows_so_far % rows_between_memory_checks != 0 { return }
-  if not config.has_memory_for_growth(rows_so_far * bytes_per_row) { fail Refusal.full }
+const bytes_per_share = 512 << 10
+
+// Counts the shares of memory that all connections hold. The server's own measure leaves that
+// memory out, since most of it isn't in use until the rows are sorted.
+shared port Shares = Counter { count, add }
+default Shares = Counter {}
+
+type Counter { held: Int = 0 }
+
+fn Counter.count(self) -> Int { @held }
+
+fn Counter.add(edit self, change: Int) { @held += change }
+
+unique type Share {} cleanup Shares.add(-1)
+
+fn take_share() -> Share {
+  if not config.has_memory_for_growth((Shares.count() + 1) * bytes_per_share) { fail Refusal.full }
+  Shares.add(1)
+  Share {}
 }
+
+// The memory that's set aside for one dataset. Keep it until the dataset has been saved.
+pub type Room { max_rows: Int, rows: Int = 0, bytes: Int = 0, shares: List<Share> = [] }
+
+pub fn Room.new(max_rows: Int) -> Room { Room { max_rows } }
+
+// Fails unless there's room for one more row, whose names take up to `text_size` bytes.
+pub fn Room.add_row(edit self, text_size: Size) {
+  if @rows >= @max_rows { fail Refusal.too_large(@max_rows) }
+  @rows += 1
+  @bytes += bytes_per_row + copies_of_text * text_size
+  while @shares.size * bytes_per_share < @bytes { @shares.push(take_share()) }
+}
+
+// Lets others have the memory, once the rows have been thrown away.
+pub fn Room.give_up(edit self) { self = Room(@max_rows) }

@@ -11,6 +11,7 @@ import ./query { Query }
 import ./refusal { Refusal, RowProblem }
 import ./researcher { Researcher }
 import ./results { Results }
+import ./room { Room }
 import ./rows
 import ./saving
 import ./state { change, database, Listing, State }
@@ -69,7 +70,8 @@ fn Session.load<T: Copy + Owned>(
   assemble: pure fn(List<T>) -> Dataset,
 ) -> Text {
   size = saving.in_turn(@researcher, () => {
-    uploaded = upload.read_rows(edit connection, max_rows, parse)
+    var room = Room(max_rows)
+    uploaded = upload.read_rows(edit connection, edit room, parse)
     dataset = cores.compute(() => assemble(uploaded)) else fail listener.EndReason.aborted
     saving.save(@researcher, name, dataset)
     dataset.size()
@@ -155,7 +157,8 @@ fn Session.save_result(self, id: CursorId, name: Name) -> Text {
   cursor = @cursors.get(id) else fail Refusal.no_cursor
   genome = cursor.query.result_genome()
   saving.in_turn(@researcher, () => {
-    Results { features, tally, .. } = results.collect(cursor.query, max_rows)
+    var room = Room(max_rows)
+    Results { features, tally, .. } = results.collect(cursor.query, edit room)
     track = cores.compute(() => Track(genome, features)) else fail listener.EndReason.aborted
     saving.save(@researcher, name, :track(track))
 
