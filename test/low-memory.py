@@ -32,5 +32,15 @@ try:
     for dropped in range(number):
         ann.expect(f"DROP t{dropped}", "OK")
     ann.expect("LOAD again hg38", "OK 50000", stacked(50_000))
+
+    # Each cursor that has begun holds a chart of this alignment, which takes about 15 MB.
+    bob = Client("bob")
+    blocks = "".join(f"chr1 {at} {at + 3} chr2 {at} {at + 3} +\n" for at in range(0, 1_000_000, 10))
+    bob.expect("ALIGN lift hg38 next", "OK 100000", blocks.encode())
+    bob.expect("LOAD one hg38", "OK 1", stacked(1))
+    for cursor in range(1, 8):
+        bob.expect("TRANSLATE one lift", f"OK {cursor}")
+        bob.expect(f"FETCH {cursor} 1", "OK 1 more")
+    ann.expect("LOAD crowded hg38", FULL, stacked(180_000))
 finally:
     server.kill()
