@@ -1,5 +1,6 @@
 // Decides whether a dataset that's being made may grow. Memory is checked early, so that the client
 // gets a reply. If it really ran out, the connection would just be reset.
+import runtime
 import server/config
 import ./refusal { Refusal }
 
@@ -9,8 +10,8 @@ const copies_of_text = 3
 
 const bytes_per_share = 512 << 10
 
-// Counts the shares of memory that all connections hold. The server's own measure leaves that
-// memory out, since most of it isn't in use until the rows are sorted.
+// Counts the shares of memory that are set aside for all the datasets being made. The runtime can't
+// measure that, since most of it isn't in use until the rows are sorted.
 shared port Shares = Counter { count, add }
 default Shares = Counter {}
 
@@ -23,9 +24,18 @@ fn Counter.add(edit self, change: Int) { @held += change }
 unique type Share {} cleanup Shares.add(-1)
 
 fn take_share() -> Share {
-  if not config.has_memory_for_growth((Shares.count() + 1) * bytes_per_share) { fail Refusal.full }
+  set_aside = (Shares.count() + 1) * bytes_per_share
+  if not config.has_memory_for_growth(set_aside + held_by_connections()) { fail Refusal.full }
   Shares.add(1)
   Share {}
+}
+
+// What `has_memory_for_growth` leaves out, such as the cursors' indexes. A simulated server has no
+// measure of it, and no limit.
+fn held_by_connections() -> Int {
+  in_use = runtime.read(:memory) else return 0
+  lasting = runtime.read(:memory_long_lived) else return 0
+  max(in_use - lasting, 0)  // The first is from a sample, so it may be behind.
 }
 
 // The memory that's set aside for one dataset. Keep it until the dataset has been saved.
