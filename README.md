@@ -79,6 +79,7 @@ A track or an alignment has up to 2,000,000 rows, and a researcher may keep 1,00
 
 ## What's proved
 **Queries.** src/answers.stet says what each has to find, in terms of whole tracks. A cursor gives exactly those rows, each once, for every feature of its first track, wherever the pages and the fetches end.
+- A track is put in order of chromosome, start and end when it's made.
 - `OVERLAP` finds each feature on the same chromosome that shares a position, and no others, so touching never counts.
 - `SUBTRACT` leaves exactly the positions that nothing covers, each once.
 - `UPSTREAM` finds exactly the nearest features on the side that the gene's direction says, each tie once, and none that overlaps the gene.

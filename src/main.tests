@@ -210,6 +210,14 @@ test "a cursor gives a track's features in order, as many at a time as are asked
   })
 }
 
+test "features that start together come in order of end" {
+  with_server(() => {
+    sign_in("ann")
+    load("ann", "t hg38", ["c 5 100 a", "c 5 9 c", "c 5 20 b"])
+    expect result_of("ann", "SCAN t") == ["c 5 9 c .", "c 5 20 b .", "c 5 100 a ."]
+  })
+}
+
 test "nobody can read another researcher's track or cursor" {
   with_server(() => {
     for connection in ["ann", "bob"] { sign_in(connection) }

@@ -37,8 +37,19 @@ spec fn may_precede(one: Feature, other: Feature) -> Bool {
     or (one.chromosome == other.chromosome and one.span.start <= other.span.start)
 }
 
+spec fn are_ends_in_order(one: Feature, next: Feature) -> Bool {
+  one.chromosome != next.chromosome
+    or one.span.start != next.span.start
+    or one.span.end <= next.span.end
+}
+
 pub fn Track.new(genome: Name, take features: List<Feature>) -> Track {
   claim result.genome == genome and result.is_in_order()
+
+  // No query depends on the order of ends, but clients are promised it.
+  claim every at in 1..result.features.items().size {
+    are_ends_in_order(result.features.items()[at - 1], result.features.items()[at])
+  }
 
   // No feature is lost or repeated.
   claim is_permutation(result.features.items(), old features)
