@@ -8,6 +8,9 @@ SPEC.md is a short brief, so these were decided here.
 - **What is ambiguous?** A position that the alignment sends to more than one place, or in both directions. Blocks that agree don't make it so. Two positions that are sent to the same place are both mapped.
 - **What goes into a translated track?** Only the mapped pieces, since the others have no place in the new version. The reply that saves it says how many positions were left out.
 - **May a shared track change?** It's never overwritten, but the researcher who committed it may drop it, and the name is then free again.
+- **Should a SAVE have a time limit?** It has none, and goes on after its client has left, since that looks the same as a client that has only finished sending. Lost and ambiguous pieces don't count toward its 2,000,000 rows, and it passes about 10 million a second. So long features and a fragmented, wholly ambiguous alignment can keep it going for hours, and its researcher's other loads and saves get `ERR busy` until it ends or the server is restarted. A limit would end that, but would refuse some results that can be saved today.
+- **Should a researcher's cursors have a quota of memory?** They have none, as colleagues are trusted. A cursor keeps a dropped track in memory, outside the quota of rows, so one researcher can leave everyone with `ERR full` until they disconnect. And a connection that asks for too much is reset and loses all its cursors, as at the eighth `TRANSLATE` by 2,000,000 blocks on one chromosome. With a quota, it could get a refusal.
+- **What happens when a researcher leaves?** Their data is kept under their name. Nobody else can drop what they shared, and whoever is next given a token with that name gets their private tracks.
 
 ## Rules that must always hold
 1. Tracks on different genome versions are never compared without translation.
@@ -33,5 +36,5 @@ SPEC.md is a short brief, so these were decided here.
 - A commit takes one of its author's 1,000 names, but its rows aren't counted a second time.
 - A researcher's loads and saves take turns. One that waits 5 minutes for its turn gets `ERR busy`.
 - Blank lines between requests are skipped, but one before `AUTH` is a failed sign-in.
-- The connection is closed after a failed sign-in, an unknown command or a line of over 4,096 bytes. It's also closed after 30 seconds of silence before signing in, an hour of it between requests or a minute within one, and if one request takes 15 minutes to arrive.
+- The connection is closed after a failed sign-in, an unknown command or a line of over 4,096 bytes. It's also closed after 30 seconds of silence before signing in, an hour of it between requests or a minute within one, and if one request takes 15 minutes to arrive. It's reset if the client reads nothing of a long reply for a minute.
 - A connection whose cursors take over 2 GiB, or more memory than the server has left, is reset without a reply.

@@ -77,6 +77,8 @@ A request that gets `ERR` changes nothing, except that after `ERR unsure`, or no
 ## Limits
 A track or an alignment has up to 2,000,000 rows, and a researcher may keep 1,000 names and 20,000,000 rows. A connection may have 32 cursors. A fetched result can be of any size. Tracks are held in memory as well as on disk, at about 150 MB for a million features, or twice that with the longest names. A load or a save gets `ERR full` unless about six times as much is free, beside what cursors and other saves take. The largest takes about 5 seconds to load and 1 or 2 to query. If its rows are all on one chromosome, a query can hold up other clients for most of a second.
 
+If a file in the data folder is cut short, as by an interrupted copy, the server takes that for a crash. It starts without the latest saves, and only its log says so.
+
 ## What's proved
 **Queries.** src/answers.stet says what each has to find, in terms of whole tracks. A cursor gives exactly those rows, each once, for every feature of its first track, wherever the pages and the fetches end.
 - A track is put in order of chromosome, start and end when it's made.
