@@ -33,6 +33,12 @@ pub table RowProblem | message: Str {
   strand             | "a strand is +, - or ."
   direction          | "a block's direction is + or -"
   unequal_sizes      | "a block has to be the same length in both versions"
+  chain_header       | "expected chain SCORE CHROMOSOME SIZE + START END NEW_CHROMOSOME NEW_SIZE STRAND NEW_START NEW_END [ID]"
+  chain_step         | "expected LENGTH GAP NEW_GAP, or on a chain's last line, LENGTH"
+  chain_strand       | "a chain's first strand is +, and its second is + or -"
+  past_size          | "the chain ends beyond its chromosome's size"
+  wrong_total        | "the chain's lengths and gaps don't add up to both its ends"
+  unfinished         | "the chain has no last line, with just a LENGTH"
 }
 
 // A code for programs to read, and then an explanation for people.

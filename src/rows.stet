@@ -1,5 +1,6 @@
 // Reads the rows that clients load, and writes the rows that they fetch.
 import ./alignment { Block }
+import ./chain { Header, Side, Step }
 import ./chart { Piece }
 import ./names { Label }
 import ./query { Row }
@@ -36,6 +37,43 @@ pub fn parse_block(line: [u8]) -> Block {
   if direction != "+" and direction != "-" { fail RowProblem.direction }
   route = alignment.route_between(span, parse_label(new_chromosome), target, direction == "-")
   Block { chromosome: parse_label(chromosome), span, route }
+}
+
+pub fn parse_chain_line(line: [u8]) -> chain.Line {
+  fields = fields_of(line)
+  match fields {
+    [first, ..] if first == "chain" => :header(parse_header(fields[1..]))
+    [length] => :last(parse_position(length))
+    [length, gap, new_gap] => :step(Step {
+      length: parse_position(length),
+      gap: parse_position(gap),
+      new_gap: parse_position(new_gap),
+    })
+    else => fail RowProblem.chain_step
+  }
+}
+
+// The fields are a score, five for each side, and perhaps an ID.
+fn parse_header(fields: [[u8]]) -> Header {
+  if fields.size is not 11..=12 { fail RowProblem.chain_header }
+  (source, is_source_reversed) = parse_side(fields[1..6])
+  (target, is_reversed) = parse_side(fields[6..11])
+  if is_source_reversed { fail RowProblem.chain_strand }
+  Header { source, target, is_reversed }
+}
+
+// Also returns whether its strand is `-`.
+fn parse_side(fields: [[u8]]) -> (Side, Bool) {
+  [chromosome, size, strand, start, end] = fields else fail RowProblem.chain_header
+  if strand != "+" and strand != "-" { fail RowProblem.chain_strand }
+  side = Side {
+    chromosome: parse_label(chromosome),
+    size: parse_position(size),
+    start: parse_position(start),
+    end: parse_position(end),
+  }
+
+  (side, strand == "-")
 }
 
 // An empty column between tabs has no word, so the next one would be read in its place.

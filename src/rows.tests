@@ -34,9 +34,31 @@ test "a block's route leads to its target, even at the ends of the range" {
   expect format_span(block.route.image(block.span)) == target
 }
 
+test "a chain's score and ID are ignored, and its ID may be left out" {
+  source = Side { chromosome: "a", size: 9, start: 1, end: 2 }
+  target = Side { chromosome: "b", size: 8, start: 3, end: 4 }
+  line = "chain {each("900", "-1.5e+20")} a 9 + 1 2\tb 8 - 3 4{each("", " 7", "\tx\t")}"
+  expect parse_chain_line(line) == :header(Header { source, target, is_reversed: true })
+}
+
+test "a malformed line of a chain file is refused with its reason" {
+  expect parse_chain_line(
+    each("chain", "chain 1 2", "chain 0 a 9 + 1 2 b 8 - 3")
+  ) fails :chain_header
+  expect parse_chain_line("chain 0 a 9 + 1 2 b 8 - 3 4 id more") fails :chain_header
+  expect parse_chain_line("chain 0 a 9 - 1 2 b 8 - 3 4") fails :chain_strand
+  expect parse_chain_line("chain 0 a 9 + 1 2 b 8 . 3 4") fails :chain_strand
+  expect parse_chain_line("chain 0 a 9 + 1 2 b 1000000000001 - 3 4") fails :position
+  expect parse_chain_line("chain 0 è 9 + 1 2 b 8 - 3 4") fails :label
+  expect parse_chain_line(each("5 1", "5 1 1 1")) fails :chain_step
+  expect parse_chain_line(each("-5", "5 -1 0", "5 0 x")) fails :position
+  expect parse_chain_line("\t\t5") fails :empty_column
+}
+
 test "no line makes a parser panic" (line: List<u8>) {
   _ = parse_block(line) catch _ {}
   _ = parse_feature(line) catch _ {}
+  _ = parse_chain_line(line) catch _ {}
 }
 
 test "a feature that's written reads back the same" (span: Span, strand: Strand) {
