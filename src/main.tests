@@ -433,6 +433,66 @@ test "a track is only translated by an alignment from its own version" {
   })
 }
 
+// ## Chain files
+
+const chain_file = """
+  chain 900 chr1 10000 + 100 400 chr1 20000 + 1100 1410 1
+  100 10 20
+  190
+
+  chain 500 chr1 10000 + 400 600 chr7 1000 - 300 495 2
+  50 5 0
+  145
+  """
+
+test "a chain file translates just as its blocks do, with spaces or with tabs" {
+  with_server(() => {
+    sign_in("ann")
+    file = chain_file.replace(" ", each(" ", "\t"))
+    expect send_rows("ann", "CHAIN over hg19 hg38", [file]) == ["OK 4"]
+    expect send("ann", "LIST") == ["ROW over alignment hg19 hg38 4 ann", "OK 1"]
+
+    align("ann", "plain hg19 hg38", [
+      "chr1 100 200 chr1 1100 1200 +",
+      "chr1 210 400 chr1 1220 1410 +",
+      "chr1 400 450 chr7 650 700 -",
+      "chr1 455 600 chr7 505 650 -",
+    ])
+    load("ann", "all hg19", ["chr1 0 10000"])
+    expect result_of("ann", "TRANSLATE all over") == result_of("ann", "TRANSLATE all plain")
+  })
+}
+
+test "a bad chain file gets one reply, with the line that's at fault, and saves nothing" {
+  with_server(() => {
+    sign_in("ann")
+    (was, now, problem) = each(
+      ("145", "144", "5: the chain's lengths and gaps don't add up to both its ends"),
+      ("\n145", "", "5: the chain has no last line, with just a LENGTH"),
+      ("\n190", "", "1: the chain has no last line, with just a LENGTH"),
+      ("chr7 1000", "chr7 494", "5: the chain ends beyond its chromosome's size"),
+      ("100 10 20", "100 10", "2: expected LENGTH GAP NEW_GAP, or on a chain's last line, LENGTH"),
+    )
+
+    expect send_rows("ann", "CHAIN bad hg19 hg38", [chain_file.replace(was, now)])
+      == ["ERR row line {problem}"]
+    expect send("ann", "LIST") == ["OK 0"]
+  })
+}
+
+test "CHAIN skips comments, counts only blocks, and is refused as ALIGN is" {
+  with_server(() => {
+    sign_in("ann")
+    lines = ["##matrix", "chain 0 a 9 + 0 7 b 9 + 0 8\r", "0 2 0", "", "# c", "5 0 3", "0"]
+    expect send_rows("ann", "CHAIN c hg19 hg38", lines) == ["OK 1"]
+    expect send_rows("ann", "CHAIN none hg19 hg38", []) == ["OK 0"]
+    expect send_rows("ann", "CHAIN c hg19 hg38", lines) == [name_taken]
+    expect send_rows("ann", "CHAIN d hg19", lines) == ["ERR usage CHAIN NAME FROM TO"]
+    expect send_rows("ann", "CHAIN d hg19 hg19", lines)
+      == ["ERR genome an alignment goes between two different versions"]
+  })
+}
+
 // ## Saving results
 
 test "a saved translation is on the new version, and says how many positions it left out" {

@@ -16,6 +16,7 @@ pub type QueryRequest =
 pub type Command =
   | load(name: Name, genome: Name)
   | align(name: Name, from: Name, to: Name)
+  | chain(name: Name, from: Name, to: Name)
   | list
   | drop(Reference)
   | commit(Name, shared_name: Name)
@@ -28,6 +29,7 @@ pub type Command =
 table Verb  | word: Str   | arguments: Str    | has_rows: Bool {
   load      | "LOAD"      | "NAME GENOME"     | true
   align     | "ALIGN"     | "NAME FROM TO"    | true
+  chain     | "CHAIN"     | "NAME FROM TO"    | true
   list      | "LIST"      | ""                | false
   drop      | "DROP"      | "NAME"            | false
   commit    | "COMMIT"    | "NAME lab/NAME"   | false
@@ -56,6 +58,10 @@ pub fn parse(line: Str) -> Command {
     (:align, [name, from, to]) => {
       if from == to { fail Refusal.same_genome }
       :align(parse_name(name), parse_name(from), parse_name(to))
+    }
+    (:chain, [name, from, to]) => {
+      if from == to { fail Refusal.same_genome }
+      :chain(parse_name(name), parse_name(from), parse_name(to))
     }
     (:list, []) => :list
     (:drop, [name]) => :drop(parse_reference(name))

@@ -10,8 +10,8 @@ with scenarios
 const size = pages_per_change * (rows_per_page + 1)
 const page_count = pages_per_change + 1
 
-// The three ways to make a dataset. Each makes Ann's "big", with `size` rows.
-type Way = load | align | save
+// The ways to make a dataset. Each makes Ann's "big", with `size` rows.
+type Way = load | align | chain | save
 
 // Loads what it needs, and returns the request that makes the dataset.
 fn Way.prepare(self) -> Text {
@@ -22,6 +22,11 @@ fn Way.prepare(self) -> Text {
       load("ann", "all hg19", ["c 0 {size + 1}"])
       blocks = List.filled_by(size, n => "c {n} {n + 1} d {n} {n + 1} +")
       "ALIGN big hg19 hg38\n{blocks.join("\n")}\nEND"
+    }
+    :chain => {
+      load("ann", "all hg19", ["c 0 {size + 1}"])
+      header = "chain 0 c {size} + 0 {size} d {size} + 0 {size}"
+      "CHAIN big hg19 hg38\n{header}\n{"1 0 0\n".repeat(size - 1)}1\nEND"
     }
     :save => {
       load("ann", "units hg38", unit_rows(rows_per_page + 1))
@@ -37,7 +42,7 @@ fn Way.expect_every_row(self, connection: Str) {
   match self {
     :load => { expect result_of(connection, "SCAN big") == unit_rows(size) }
     // Each block continues the one before, so any that's missing would split the feature.
-    :align => {
+    :align | :chain => {
       expect result_of(connection, "TRANSLATE all big") == [
         "c 0 {size + 1} . . 1/2 0 {size} mapped d 0 {size} . . forward",
         "c 0 {size + 1} . . 2/2 {size} {size + 1} lost",
@@ -110,6 +115,10 @@ test "whatever fails, a large LOAD is saved whole or not at all" {
 
 test "whatever fails, a large ALIGN is saved whole or not at all" {
   with_server(() => expect_whole_or_absent(:align))
+}
+
+test "whatever fails, a large CHAIN is saved whole or not at all" {
+  with_server(() => expect_whole_or_absent(:chain))
 }
 
 test "whatever fails, a large SAVE is saved whole or not at all" {

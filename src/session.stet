@@ -8,7 +8,7 @@ import ./genomes { Pair, Translation }
 import ./names { Name, Reference }
 import ./protocol { Command, CursorId, QueryRequest, RowCount }
 import ./query { Query }
-import ./refusal { Refusal, RowProblem }
+import ./refusal { Refusal }
 import ./researcher { Researcher }
 import ./results { Results }
 import ./room { Room }
@@ -35,10 +35,13 @@ pub fn Session.new(researcher: Researcher) -> Session { Session { researcher } }
 // Sends the reply's rows, if it has any, and returns its last line.
 pub fn Session.run(edit self, edit connection: listener.Connection, command: Command) -> Text {
   match command {
-    :load(name, genome) => @load(edit connection, name, rows.parse_feature, features => {
+    :load(name, genome) => @load(edit connection, name, upload.read_features, features => {
       Dataset.track(Track(genome, features))
     })
-    :align(name, from, to) => @load(edit connection, name, rows.parse_block, blocks => {
+    :align(name, from, to) => @load(edit connection, name, upload.read_blocks, blocks => {
+      Dataset.alignment(Alignment(from, to, blocks))
+    })
+    :chain(name, from, to) => @load(edit connection, name, upload.read_chains, blocks => {
       Dataset.alignment(Alignment(from, to, blocks))
     })
     :list => @list(edit connection)
@@ -66,12 +69,12 @@ fn Session.load<T: Copy + Owned>(
   self,
   edit connection: listener.Connection,
   name: Name,
-  parse: fn([u8]) -> T fails RowProblem,
+  read_rows: fn(edit listener.Connection, edit Room) -> List<T> fails Refusal | listener.EndReason,
   assemble: pure fn(List<T>) -> Dataset,
 ) -> Text {
   size = saving.in_turn(@researcher, () => {
     var room = Room(max_rows)
-    uploaded = upload.read_rows(edit connection, edit room, parse)
+    uploaded = read_rows(edit connection, edit room)
     dataset = cores.compute(() => assemble(uploaded)) else fail listener.EndReason.aborted
     saving.save(@researcher, name, dataset)
     dataset.size()

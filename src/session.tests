@@ -16,6 +16,7 @@ type Verb = scan | overlap | subtract | upstream | translate
 type Action =
   | load(Word, Version)
   | align(Word, from: Version)
+  | chain(Word, from: Version)
   | drop(Target)
   | commit(Word, Word)
   | query(Verb, Target, Target, save_as: Word)
@@ -133,6 +134,11 @@ fn View.act(edit self, connection: Str, action: Action, step: Int) {
     :align(word, from) => {
       request = "ALIGN {word.name} {from.name} {from.other().name}\nc 0 5 c 0 5 +\nEND"
       expect send(connection, request) == [@add(:own(word), :alignment(from), "OK 1")]
+    }
+    :chain(word, from) => {
+      lines = "chain 0 c 5 + 0 5 c 5 + 0 5\n5\nEND"
+      expect send(connection, "CHAIN {word.name} {from.name} {from.other().name}\n{lines}")
+        == [@add(:own(word), :alignment(from), "OK 1")]
     }
     :drop(target) => {
       expect send(connection, "DROP {target.text()}")
