@@ -11,7 +11,7 @@ pub spec fn reads_in_order(query: Query) -> Bool {
   match query {
     :scan(_) => true
     :overlap(pair) | :subtract(pair) | :upstream(pair) => pair.other.is_in_order()
-    :translate(translation) => translation.alignment.is_in_order()
+    :translate(translation) | :lift(translation, _) => translation.alignment.is_in_order()
   }
 }
 
@@ -48,6 +48,7 @@ pub spec fn is_answer(query: Query, feature: Feature, findings: [Finding]) -> Bo
     :subtract(pair) => are_remainders(findings, feature, pair.other.features_on(here))
     :upstream(pair) => are_nearest(findings, feature, pair.other.features_on(here))
     :translate(translation) => are_pieces(findings, feature, translation.alignment.blocks_on(here))
+    :lift(_, _) => findings is [:judged(_)]
   }
 }
 

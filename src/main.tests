@@ -493,6 +493,106 @@ test "CHAIN skips comments, counts only blocks, and is refused as ALIGN is" {
   })
 }
 
+// ## Lifting
+
+const lift_rows: List<Text> = [
+  "chr1 150 350 a + 190 0 0 10 lifted chr1 1150 1360 a + forward",
+  "chr1 151 350 b + 189 0 0 10 partial",
+  "chr1 300 500 c + 100 95 0 5 split",
+  "chr1 390 410 d - 10 10 0 0 split",
+  "chr1 398 600 e + 195 2 0 5 lifted chr7 505 700 e - reversed",
+  "chr2 0 10 f . 0 0 0 10 unmapped",
+]
+
+// The feature that begins each row.
+fn features_of(rows: [Text]) -> List<Text> { rows.map(row => row.words().list()[..5].join(" ")) }
+
+fn load_lift_example(connection: Str) {
+  expect send_rows(connection, "CHAIN over hg19 hg38", [chain_file]) == ["OK 4"]
+  load(connection, "genes hg19", features_of(lift_rows))
+}
+
+test "LIFT carries each gene over whole, or says why not, by the share that it's given" {
+  with_server(() => {
+    sign_in("ann")
+    load_lift_example("ann")
+    expect result_of("ann", "LIFT genes over") == lift_rows
+
+    var at_half = lift_rows
+    at_half[1] = "chr1 151 350 b + 189 0 0 10 lifted chr1 1151 1360 b + forward"
+    at_half[2] = "chr1 300 500 c + 100 95 0 5 lifted chr1 1310 1410 c + forward"
+    expect result_of("ann", "LIFT genes over 50") == at_half
+  })
+}
+
+test "LIFT rejects a feature that's out of order, or over twice as long" {
+  with_server(() => {
+    sign_in("ann")
+    align("ann", "odd hg19 hg38", [
+      "c 0 10 c 110 120 +",
+      "c 10 20 c 100 110 +",
+      "c 20 30 c 200 210 +",
+      "c 30 40 c 230 240 +",
+      "c 40 50 c 261 271 +",
+      "c 50 70 c 300 320 +",
+      "c 55 56 k 0 1 +",
+    ])
+
+    rows: List<Text> = [
+      "c 0 20 p . 20 0 0 0 shuffled",
+      "c 20 40 q . 20 0 0 0 lifted c 200 240 q . forward",
+      "c 30 50 r . 20 0 0 0 stretched",
+      "c 50 70 s . 19 0 1 0 lifted c 300 320 s . forward",
+      "c 55 56 u . 0 0 1 0 unmapped",
+    ]
+    load("ann", "t hg19", features_of(rows))
+    expect result_of("ann", "LIFT t odd") == rows
+  })
+}
+
+test "shares aren't rounded, even of the longest feature" {
+  with_server(() => {
+    sign_in("ann")
+    align("ann", "most hg19 hg38", ["c 1 1000000000000 d 0 999999999999 -"])
+    load("ann", "t hg19", ["c 0 1000000000000"])
+    counted = "c 0 1000000000000 . . 999999999999 0 0 1"
+    expect result_of("ann", "LIFT t most 100") == ["{counted} partial"]
+    expect result_of("ann", "LIFT t most 99") == ["{counted} lifted d 0 999999999999 . . reversed"]
+  })
+}
+
+test "LIFT is refused wherever TRANSLATE is, and for a bad share" {
+  with_server(() => {
+    sign_in("ann")
+    load_lift_example("ann")
+    load("ann", "genes38 hg38", [])
+    for share in ["0", "101", "0.95", "-5", "95%", "95 95"] {
+      expect send("ann", "LIFT genes over {share}") == ["ERR usage LIFT TRACK ALIGNMENT [PERCENT]"]
+    }
+
+    expect send("ann", "LIFT genes38 over")
+      == ["ERR genome the track is on hg38, but the alignment is from hg19"]
+    expect send("ann", "LIFT genes genes") == ["ERR kind genes isn't an alignment"]
+    for names in ["over over", "over none", "none genes", "genes a/b"] {
+      expect send("ann", "LIFT {names}") == send("ann", "TRANSLATE {names}")
+    }
+  })
+}
+
+test "a colleague can lift once the genes and the chain file are shared, even after a restart" {
+  with_server(() => {
+    for connection in ["ann", "bob"] { sign_in(connection) }
+    load_lift_example("ann")
+    expect send("bob", "LIFT genes over") == ["ERR missing there's nothing named genes"]
+    expect send("ann", "COMMIT genes lab/genes\nCOMMIT over lab/over") == ["OK", "OK"]
+
+    power_loss()
+    start([])
+    sign_in("bob-again")
+    expect result_of("bob-again", "LIFT lab/genes lab/over") == lift_rows
+  })
+}
+
 // ## Saving results
 
 test "a saved translation is on the new version, and says how many positions it left out" {
@@ -511,6 +611,16 @@ test "a saved translation is on the new version, and says how many positions it 
     ]
     expect result_of("ann", "OVERLAP lifted peaks") == ["chr7 520 600 split - chr7 590 700 p . 10"]
     expect send("ann", "OVERLAP lifted genes") == ["ERR genome hg38 isn't hg19, so translate first"]
+  })
+}
+
+test "a saved lift has the lifted genes, on the new version" {
+  with_server(() => {
+    sign_in("ann")
+    load_lift_example("ann")
+    expect send("ann", "LIFT genes over\nSAVE 1 genes38") == ["OK 1", "OK 2 lifted=2 rejected=4"]
+    expect send("ann", "LIST").has("ROW genes38 track hg38 2 ann")
+    expect result_of("ann", "SCAN genes38") == ["chr1 1150 1360 a +", "chr7 505 700 e -"]
   })
 }
 

@@ -1,9 +1,12 @@
 // Parses the first line of a request. README.md describes the protocol.
+import ./lift { Percent }
 import ./names { Name, Reference }
 import ./refusal { Refusal }
 
 pub type CursorId = distinct Int
 pub type RowCount = Int where it >= 1
+
+const default_percent = 95
 
 // A query, with the names of what it reads.
 pub type QueryRequest =
@@ -12,6 +15,7 @@ pub type QueryRequest =
   | subtract(Reference, Reference)
   | upstream(Reference, Reference)
   | translate(track: Reference, alignment: Reference)
+  | lift(track: Reference, alignment: Reference, Percent)
 
 pub type Command =
   | load(name: Name, genome: Name)
@@ -26,22 +30,23 @@ pub type Command =
   | close(CursorId)
   | quit
 
-table Verb  | word: Str   | arguments: Str    | has_rows: Bool {
-  load      | "LOAD"      | "NAME GENOME"     | true
-  align     | "ALIGN"     | "NAME FROM TO"    | true
-  chain     | "CHAIN"     | "NAME FROM TO"    | true
-  list      | "LIST"      | ""                | false
-  drop      | "DROP"      | "NAME"            | false
-  commit    | "COMMIT"    | "NAME lab/NAME"   | false
-  scan      | "SCAN"      | "TRACK"           | false
-  overlap   | "OVERLAP"   | "TRACK OTHER"     | false
-  subtract  | "SUBTRACT"  | "TRACK OTHER"     | false
-  upstream  | "UPSTREAM"  | "GENES OTHER"     | false
-  translate | "TRANSLATE" | "TRACK ALIGNMENT" | false
-  fetch     | "FETCH"     | "CURSOR [COUNT]"  | false
-  save      | "SAVE"      | "CURSOR NAME"     | false
-  close     | "CLOSE"     | "CURSOR"          | false
-  quit      | "QUIT"      | ""                | false
+table Verb  | word: Str   | arguments: Str              | has_rows: Bool {
+  load      | "LOAD"      | "NAME GENOME"               | true
+  align     | "ALIGN"     | "NAME FROM TO"              | true
+  chain     | "CHAIN"     | "NAME FROM TO"              | true
+  list      | "LIST"      | ""                          | false
+  drop      | "DROP"      | "NAME"                      | false
+  commit    | "COMMIT"    | "NAME lab/NAME"             | false
+  scan      | "SCAN"      | "TRACK"                     | false
+  overlap   | "OVERLAP"   | "TRACK OTHER"               | false
+  subtract  | "SUBTRACT"  | "TRACK OTHER"               | false
+  upstream  | "UPSTREAM"  | "GENES OTHER"               | false
+  translate | "TRANSLATE" | "TRACK ALIGNMENT"           | false
+  lift      | "LIFT"      | "TRACK ALIGNMENT [PERCENT]" | false
+  fetch     | "FETCH"     | "CURSOR [COUNT]"            | false
+  save      | "SAVE"      | "CURSOR NAME"               | false
+  close     | "CLOSE"     | "CURSOR"                    | false
+  quit      | "QUIT"      | ""                          | false
 }
 
 // Returns the token in the line that has to begin a connection.
@@ -74,6 +79,10 @@ pub fn parse(line: Str) -> Command {
     (:upstream, [genes, other]) => :open(:upstream(parse_reference(genes), parse_reference(other)))
     (:translate, [track, blocks]) =>
       :open(:translate(parse_reference(track), parse_reference(blocks)))
+    (:lift, [track, blocks]) =>
+      :open(:lift(parse_reference(track), parse_reference(blocks), default_percent))
+    (:lift, [track, blocks, word]) if parse_percent(word) is some(percent) =>
+      :open(:lift(parse_reference(track), parse_reference(blocks), percent))
     (:fetch, [cursor]) => :fetch(parse_cursor(cursor), none)
     (:fetch, [cursor, count]) => :fetch(parse_cursor(cursor), parse_count(count))
     (:save, [cursor, name]) => :save(parse_cursor(cursor), parse_name(name))
@@ -97,6 +106,8 @@ fn parse_reference(word: Str) -> Reference {
   name = word.strip_prefix(names.shared_prefix) else return :private(parse_name(word))
   :shared(parse_name(name))
 }
+
+fn parse_percent(word: Str) -> Percent? { Percent.of(try word.parse_digits(10)) }
 
 fn parse_cursor(word: Str) -> CursorId { CursorId(word.to_int() else fail Refusal.no_cursor) }
 

@@ -3,6 +3,7 @@ import ./answers
 import ./chart { Chart, Piece }
 import ./filters
 import ./genomes { Pair, Translation }
+import ./lift { Outcome, Percent }
 import ./names { Label, Name }
 import ./overlap { OverlapIndex }
 import ./span { Span }
@@ -16,6 +17,7 @@ pub type Query =
   | subtract(Pair)
   | upstream(Pair)
   | translate(Translation)
+  | lift(Translation, Percent)
 
 pub type Finding =
   | itself
@@ -25,6 +27,7 @@ pub type Finding =
   | nothing_upstream
   | no_direction
   | piece(Piece, number: Int, count: Int)
+  | judged(Outcome)
 
 // One line of a query's result.
 pub data Row { feature: Feature, finding: Finding }
@@ -33,13 +36,13 @@ pub fn Query.subject(self) -> read Track {
   claim match self {
     :scan(track) => identical(result, track)
     :overlap(pair) | :subtract(pair) | :upstream(pair) => identical(result, pair.subject)
-    :translate(translation) => identical(result, translation.subject)
+    :translate(translation) | :lift(translation, _) => identical(result, translation.subject)
   }
 
   match self {
     :scan(track) => track
     :overlap(pair) | :subtract(pair) | :upstream(pair) => pair.subject
-    :translate(translation) => translation.subject
+    :translate(translation) | :lift(translation, _) => translation.subject
   }
 }
 
@@ -50,12 +53,12 @@ pub fn Query.result_genome(self) -> Name {
     :scan(track) => result == track.genome
     :overlap(pair) | :subtract(pair) | :upstream(pair) =>
       result == pair.subject.genome and result == pair.other.genome
-    :translate(translation) => result == translation.alignment.to
+    :translate(translation) | :lift(translation, _) => result == translation.alignment.to
   }
 
   match self {
     :scan(_) | :overlap(_) | :subtract(_) | :upstream(_) => @subject().genome
-    :translate(translation) => translation.alignment.to
+    :translate(translation) | :lift(translation, _) => translation.alignment.to
   }
 }
 
@@ -66,6 +69,7 @@ pub type Finder =
   | subtract(Gaps)
   | upstream(Run, UpstreamIndex)
   | translate(Chart)
+  | lift(Chart, Percent)
 
 pub spec fn Finder.is_for(self, query: Query, chromosome: Label) -> Bool {
   match (self, query) {
@@ -80,6 +84,8 @@ pub spec fn Finder.is_for(self, query: Query, chromosome: Label) -> Bool {
       and index.spans == spans_of(others.items())
     (:translate(chart), :translate(translation)) =>
       chart.blocks == translation.alignment.blocks_on(chromosome)
+    (:lift(chart, percent), :lift(translation, asked)) =>
+      chart.blocks == translation.alignment.blocks_on(chromosome) and percent == asked
     else => false
   }
 }
@@ -101,6 +107,7 @@ pub fn Query.finder_for(self, chromosome: Label) -> Finder {
       :upstream(others, UpstreamIndex(others.spans()))
     }
     :translate(translation) => :translate(Chart(translation.alignment.on(chromosome)))
+    :lift(translation, percent) => :lift(Chart(translation.alignment.on(chromosome)), percent)
   }
 }
 
@@ -115,6 +122,9 @@ pub fn Finder.find(self, feature: Feature) -> List<Finding> {
     :subtract(gaps) => find_remainders(feature, gaps)
     :upstream(others, index) => find_upstream(feature, others, index)
     :translate(chart) => find_pieces(feature, chart)
+    :lift(chart, percent) => [
+      :judged(lift.judge(feature.span, chart.translate(feature.span), percent)),
+    ]
   }
 }
 

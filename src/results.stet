@@ -10,8 +10,14 @@ import ./query { Query, Row }
 import ./room { Room }
 import ./track { Feature }
 
-// Numbers of positions, over all the features of a translation.
-pub data Tally { mapped: Int = 0, ambiguous: Int = 0, lost: Int = 0 }
+// A translation's numbers of positions, over all its features, or a lift's numbers of features.
+pub data Tally {
+  mapped: Int = 0,
+  ambiguous: Int = 0,
+  lost: Int = 0,
+  lifted: Int = 0,
+  rejected: Int = 0,
+}
 
 pub data Results {
   features: List<Feature>,
@@ -26,6 +32,7 @@ spec fn is_kept(row: Row) -> Bool {
     :itself | :overlap(_, _) | :remainder(_) | :upstream(_, _) => true
     :nothing_upstream | :no_direction => false
     :piece(piece, _, _) => piece.fate is :mapped(_)
+    :judged(outcome) => outcome.verdict is :lifted(_, _)
   }
 }
 
@@ -37,6 +44,8 @@ spec fn is_kept_as(row: Row, saved: Feature) -> Bool {
     :nothing_upstream | :no_direction => false
     :piece(piece, _, _) =>
       piece.fate is :mapped(route) and route.carries(row.feature, piece.span, saved)
+    :judged(outcome) =>
+      outcome.verdict is :lifted(group, stretch) and saved == group.carry(row.feature, stretch)
   }
 }
 
@@ -173,14 +182,24 @@ fn feature_of(row: Row) -> Feature? {
       :mapped(route) => route.carry(row.feature, piece.span)
       :ambiguous | :lost => none
     }
+    :judged(outcome) => match outcome.verdict {
+      :lifted(group, stretch) => group.carry(row.feature, stretch)
+      :rejected(_) => none
+    }
   }
 }
 
 fn Tally.count(edit self, row: Row) {
-  :piece(piece, _, _) = row.finding else return
-  match piece.fate {
-    :mapped(_) => @mapped += piece.span.size()
-    :ambiguous => @ambiguous += piece.span.size()
-    :lost => @lost += piece.span.size()
+  match row.finding {
+    :piece(piece, _, _) => match piece.fate {
+      :mapped(_) => @mapped += piece.span.size()
+      :ambiguous => @ambiguous += piece.span.size()
+      :lost => @lost += piece.span.size()
+    }
+    :judged(outcome) => match outcome.verdict {
+      :lifted(_, _) => @lifted += 1
+      :rejected(_) => @rejected += 1
+    }
+    else => {}
   }
 }

@@ -2,6 +2,7 @@
 import ./alignment { Block }
 import ./chain { Header, Side, Step }
 import ./chart { Piece }
+import ./lift { Counts, Verdict }
 import ./names { Label }
 import ./query { Row }
 import ./refusal { RowProblem }
@@ -120,18 +121,35 @@ pub fn format_row(row: Row) -> Text {
     :piece(piece, number, count) => {
       "{feature} {number}/{count} {format_span(piece.span)} {format_fate(row.feature, piece)}"
     }
+    :judged(outcome) => {
+      "{feature} {format_counts(outcome.counts)} {format_verdict(row.feature, outcome.verdict)}"
+    }
   }
 }
 
 fn format_fate(feature: Feature, piece: Piece) -> Text {
   match piece.fate {
-    :mapped(route) => {
-      direction = if route.is_reversed { "reversed" } else { "forward" }
-      "mapped {format_feature(route.carry(feature, piece.span))} {direction}"
-    }
+    :mapped(route) => "mapped {format_moved(route.carry(feature, piece.span), route.is_reversed)}"
     :ambiguous => "ambiguous"
     :lost => "lost"
   }
+}
+
+fn format_counts(counts: Counts) -> Text {
+  "{counts.kept} {counts.stray} {counts.ambiguous} {counts.lost}"
+}
+
+fn format_verdict(feature: Feature, verdict: Verdict) -> Text {
+  match verdict {
+    :lifted(group, stretch) =>
+      "lifted {format_moved(group.carry(feature, stretch), group.is_reversed)}"
+    :rejected(reason) => reason.name
+  }
+}
+
+fn format_moved(moved: Feature, is_reversed: Bool) -> Text {
+  direction = if is_reversed { "reversed" } else { "forward" }
+  "{format_feature(moved)} {direction}"
 }
 
 fn format_feature(feature: Feature) -> Text {

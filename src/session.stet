@@ -112,15 +112,17 @@ fn Session.look_up(self, request: QueryRequest) -> Query {
     :overlap(name, other) => :overlap(@pair(state, name, other))
     :subtract(name, other) => :subtract(@pair(state, name, other))
     :upstream(name, other) => :upstream(@pair(state, name, other))
-    :translate(name, alignment) => {
-      track = state.track(@researcher, name)
-      :translate(Translation(track, state.alignment(@researcher, alignment)))
-    }
+    :translate(name, alignment) => :translate(@translation(state, name, alignment))
+    :lift(name, alignment, percent) => :lift(@translation(state, name, alignment), percent)
   }
 }
 
 fn Session.pair(self, state: State, name: Reference, other: Reference) -> Pair {
   Pair(state.track(@researcher, name), state.track(@researcher, other))
+}
+
+fn Session.translation(self, state: State, name: Reference, alignment: Reference) -> Translation {
+  Translation(state.track(@researcher, name), state.alignment(@researcher, alignment))
 }
 
 // With no count, it sends all the rows that are left.
@@ -166,7 +168,11 @@ fn Session.save_result(self, id: CursorId, name: Name) -> Text {
     saving.save(@researcher, name, :track(track))
 
     size = track.features.size()
-    if cursor.query is not :translate(_) { return "OK {size}" }
-    "OK {size} mapped={tally.mapped} ambiguous={tally.ambiguous} lost={tally.lost}"
+    match cursor.query {
+      :scan(_) | :overlap(_) | :subtract(_) | :upstream(_) => "OK {size}"
+      :translate(_) =>
+        "OK {size} mapped={tally.mapped} ambiguous={tally.ambiguous} lost={tally.lost}"
+      :lift(_, _) => "OK {size} lifted={tally.lifted} rejected={tally.rejected}"
+    }
   }) else fail Refusal.busy
 }

@@ -11,7 +11,7 @@ type Person = ann | bob
 type Word = x | y
 type Version = v1 | v2
 type Target = own(Word) | lab(Word)
-type Verb = scan | overlap | subtract | upstream | translate
+type Verb = scan | overlap | subtract | upstream | translate | lift
 
 type Action =
   | load(Word, Version)
@@ -85,12 +85,20 @@ fn View.result_of(self, verb: Verb, subject: Target, other: Target) -> Result {
     return Result { rows: features, saved: :track(version, features), confirmation: "OK {count}" }
   }
 
-  if verb is :translate {
+  if verb is :translate | :lift {
     :alignment(from) = @find(other).contents
       else fail Refused { reply: "ERR kind {other.text()} isn't an alignment" }
     if from != version {
       fail Refused {
         reply: "ERR genome the track is on {version.name}, but the alignment is from {from.name}",
+      }
+    }
+
+    if verb is :lift {
+      return Result {
+        rows: features.map(feature => "{feature} 5 0 0 0 lifted {feature} forward"),
+        saved: :track(from.other(), features),
+        confirmation: "OK {count} lifted={count} rejected=0",
       }
     }
 
