@@ -140,7 +140,11 @@ fn fate_words(feature: Stretch, first: [Place], last: [Place]) -> Text {
   ([from], [to]) = (first, last) else return "ambiguous"
   low = min(from.position, to.position)
   high = max(from.position, to.position)
-  place = "mapped {from.chromosome.name} {low} {high + 1} x"
+  "mapped {moved_words(feature, from, low, high)}"
+}
+
+fn moved_words(feature: Stretch, from: Place, low: Int, high: Int) -> Text {
+  place = "{from.chromosome.name} {low} {high + 1} x"
   match (from.is_reversed, feature.sign) {
     (false, sign) => "{place} {sign.symbol} forward"
     (true, :plus) => "{place} - reversed"
@@ -170,6 +174,87 @@ test "TRANSLATE agrees with the model" (features: List<Stretch>, matches: List<M
   alignment = Alignment("old", "new", matches.map(one => rows.parse_block(one.line())))
   expect run(:translate(Translation(track_of(features), alignment)))
     == expected_pieces(features, matches)
+}
+
+// ## Lifting
+
+fn Place.is_grouped_with(self, other: Place) -> Bool {
+  @chromosome == other.chromosome and @is_reversed == other.is_reversed
+}
+
+fn verdict_words(feature: Stretch, mapped: [Place], kept: [Place], percent: Int) -> Text {
+  first = kept.first() else return "unmapped"
+  if mapped.size * 100 < feature.length * percent { return "partial" }
+  is_tied = mapped.any(place => {
+    not place.is_grouped_with(first)
+      and mapped.count(other => other.is_grouped_with(place)) == kept.size
+  })
+
+  if kept.size * 100 < feature.length * percent or is_tied { return "split" }
+
+  var order = kept.map(place => place.position).sorted()
+  order.dedup()
+  (low, high) = (order[0], order[order.size - 1])
+  if first.is_reversed { order.reverse() }
+  if kept.map(place => place.position) != order { return "shuffled" }
+  if high + 1 - low > 2 * feature.length { return "stretched" }
+  "lifted {moved_words(feature, first, low, high)}"
+}
+
+fn lift_line(feature: Stretch, matches: [Match], percent: Int) -> Text {
+  places = feature.positions().map(position => places_of(feature.chromosome, position, matches))
+  mapped = places.filter(found => found.size == 1).map(found => found[0])
+  var kept = List<Place>()
+  for place in mapped {
+    group = mapped.filter(other => other.is_grouped_with(place))
+    if group.size > kept.size { kept = group }
+  }
+
+  left_out = "{places.count(found => found.size > 1)} {places.count(found => found.is_empty())}"
+  verdict = verdict_words(feature, mapped, kept, percent)
+  "{feature.line()} {kept.size} {mapped.size - kept.size} {left_out} {verdict}"
+}
+
+fn expected_lifts(features: [Stretch], matches: [Match], percent: Int) -> List<Text> {
+  features.map(feature => lift_line(feature, matches, percent)).sorted()
+}
+
+fn translation_of(features: [Stretch], matches: [Match]) -> Translation {
+  alignment = Alignment("old", "new", matches.map(one => rows.parse_block(one.line())))
+  Translation(track_of(features), alignment)
+}
+
+test "LIFT agrees with the model" (features: List<Stretch>, matches: List<Match>, share: Percent) {
+  expect run(:lift(translation_of(features, matches), share))
+    == expected_lifts(features, matches, share)
+}
+
+// Random blocks mostly overlap, so few features get as far as the later rules. These are laid end
+// to end, and each may be left out, or sent near the others or far from them, in any group.
+test "LIFT agrees with the model for every small arrangement of three blocks" {
+  var choices: List<(Chromosome, Start, Bool)?> = [none, (:b, 4, false)]
+  for start in [0, 1, 2, 4, 8, 9] { choices.extend([(:a, start, false), (:a, start, true)]) }
+  features = [(0, 5), (0, 4), (1, 3), (1, 5)].map(((start, length)) => {
+    Stretch { chromosome: :a, start, length, sign: Sign.all[length % 3] }
+  })
+
+  first = each(choices)
+  for second in choices {
+    for third in choices {
+      matches = [(0, 2, first), (2, 2, second), (4, 1, third)].filter_map(
+        ((at, length, choice)) => {
+          (chromosome, start, is_reversed) = try choice
+          source = Stretch { chromosome: :a, start: at, length, sign: :dot }
+          Match { source, chromosome, start, is_reversed }
+        }
+      )
+
+      for share in [1, 60, 61, 100] {
+        expect run(:lift(translation_of(features, matches), share))
+          == expected_lifts(features, matches, share)
+      }
+    }
+  }
 }
 
 // ## Across the edges of pages
@@ -221,6 +306,9 @@ test "every query agrees with the model when a page ends among its rows" (
   expect run(:translate(translation))
     == List.filled(filler_count, Text("0 0 9 x + 1/1 0 9 lost"))
       + expected_pieces(subjects, matches)
+  expect run(:lift(translation, 50))
+    == List.filled(filler_count, Text("0 0 9 x + 0 0 0 9 unmapped"))
+      + expected_lifts(subjects, matches, 50)
 }
 
 // Each of the two chromosomes gets `count` stretches, and nearly all of them tie with others.
@@ -249,4 +337,6 @@ test "every query agrees with the model when each chromosome fills a page, or mo
 
   alignment = Alignment("old", "new", matches.map(one => rows.parse_block(one.line())))
   expect run(:translate(Translation(pair.subject, alignment))) == expected_pieces(subjects, matches)
+  expect run(:lift(Translation(pair.subject, alignment), 50))
+    == expected_lifts(subjects, matches, 50)
 }
