@@ -614,13 +614,45 @@ test "a saved translation is on the new version, and says how many positions it 
   })
 }
 
-test "a saved lift has the lifted genes, on the new version" {
+test "a lift saves its lifted genes on the new version, and its rejected ones on the old" {
   with_server(() => {
     sign_in("ann")
     load_lift_example("ann")
     expect send("ann", "LIFT genes over\nSAVE 1 genes38") == ["OK 1", "OK 2 lifted=2 rejected=4"]
-    expect send("ann", "LIST").has("ROW genes38 track hg38 2 ann")
+    expect send("ann", "SAVE 1 failed rejected") == ["OK 4 lifted=2 rejected=4"]
+    expect send("ann", "LIST")[..3] == [
+      "ROW failed track hg19 4 ann",
+      "ROW genes track hg19 6 ann",
+      "ROW genes38 track hg38 2 ann",
+    ]
     expect result_of("ann", "SCAN genes38") == ["chr1 1150 1360 a +", "chr7 505 700 e -"]
+    expect result_of("ann", "SCAN failed")
+      == ["chr1 151 350 b +", "chr1 300 500 c +", "chr1 390 410 d -", "chr2 0 10 f ."]
+    expect send("ann", "OVERLAP genes38 failed")
+      == ["ERR genome hg38 isn't hg19, so translate first"]
+
+    // The rejected ones can be tried again.
+    expect send("ann", "SAVE {open("ann", "LIFT failed over 50")} more")
+      == ["OK 2 lifted=2 rejected=2"]
+  })
+}
+
+test "only a lift has rejected features, and saving them follows the usual rules" {
+  with_server(() => {
+    sign_in("ann")
+    load_lift_example("ann")
+    expect send("ann", "LIFT genes over\nFETCH 1 5").last() == "OK 5 more"
+    for query in ["SCAN genes", "UPSTREAM genes genes", "TRANSLATE genes over"] {
+      expect send("ann", "SAVE {open("ann", query)} x rejected")
+        == ["ERR usage only a LIFT has rejected features"]
+    }
+
+    expect send("ann", "SAVE 1 x lifted") == ["ERR usage SAVE CURSOR NAME [rejected]"]
+    expect send("ann", "SAVE 9 x rejected") == [no_cursor]
+    expect send("ann", "SAVE 1 genes rejected") == [name_taken]
+    expect send("ann", "SAVE 1 x rejected") == ["OK 4 lifted=2 rejected=4"]
+    expect send("ann", "SAVE 1 rejected") == ["OK 2 lifted=2 rejected=4"]  // It's a name here.
+    expect send("ann", "FETCH 1") == ["ROW {lift_rows[5]}", "OK 1 done"]
   })
 }
 

@@ -1,6 +1,7 @@
 // Parses the first line of a request. README.md describes the protocol.
 import ./lift { Percent }
 import ./names { Name, Reference }
+import ./query { Selection }
 import ./refusal { Refusal }
 
 pub type CursorId = distinct Int
@@ -26,7 +27,7 @@ pub type Command =
   | commit(Name, shared_name: Name)
   | open(QueryRequest)
   | fetch(CursorId, count: RowCount?)
-  | save(CursorId, name: Name)
+  | save(CursorId, name: Name, Selection)
   | close(CursorId)
   | quit
 
@@ -44,7 +45,7 @@ table Verb  | word: Str   | arguments: Str              | has_rows: Bool {
   translate | "TRANSLATE" | "TRACK ALIGNMENT"           | false
   lift      | "LIFT"      | "TRACK ALIGNMENT [PERCENT]" | false
   fetch     | "FETCH"     | "CURSOR [COUNT]"            | false
-  save      | "SAVE"      | "CURSOR NAME"               | false
+  save      | "SAVE"      | "CURSOR NAME [rejected]"    | false
   close     | "CLOSE"     | "CURSOR"                    | false
   quit      | "QUIT"      | ""                          | false
 }
@@ -85,7 +86,8 @@ pub fn parse(line: Str) -> Command {
       :open(:lift(parse_reference(track), parse_reference(blocks), percent))
     (:fetch, [cursor]) => :fetch(parse_cursor(cursor), none)
     (:fetch, [cursor, count]) => :fetch(parse_cursor(cursor), parse_count(count))
-    (:save, [cursor, name]) => :save(parse_cursor(cursor), parse_name(name))
+    (:save, [cursor, name]) => :save(parse_cursor(cursor), parse_name(name), :found)
+    (:save, [cursor, name, "rejected"]) => :save(parse_cursor(cursor), parse_name(name), :rejected)
     (:close, [cursor]) => :close(parse_cursor(cursor))
     (:quit, []) => :quit
     else => fail Refusal.usage("{verb.word} {verb.arguments}".trim_end())

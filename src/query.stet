@@ -46,19 +46,24 @@ pub fn Query.subject(self) -> read Track {
   }
 }
 
-// The genome version that the query's result is on.
-pub fn Query.result_genome(self) -> Name {
+// What's saved of a result: what the query found, or the features that a lift rejected.
+pub type Selection = found | rejected
+
+// The genome version that this selection from the query's result is on.
+pub fn Query.result_genome(self, selection: Selection) -> Name {
   // A comparison's rows may come from either track, so its result is on the version of both.
   claim match self {
     :scan(track) => result == track.genome
     :overlap(pair) | :subtract(pair) | :upstream(pair) =>
       result == pair.subject.genome and result == pair.other.genome
-    :translate(translation) | :lift(translation, _) => result == translation.alignment.to
+    :translate(translation) => result == translation.alignment.to
+    :lift(translation, _) => result
+      == if selection is :found { translation.alignment.to } else { translation.alignment.from }
   }
 
-  match self {
-    :scan(_) | :overlap(_) | :subtract(_) | :upstream(_) => @subject().genome
-    :translate(translation) | :lift(translation, _) => translation.alignment.to
+  match (self, selection) {
+    (:translate(translation), _) | (:lift(translation, _), :found) => translation.alignment.to
+    (:scan(_) | :overlap(_) | :subtract(_) | :upstream(_) | :lift(_, _), _) => @subject().genome
   }
 }
 

@@ -5,6 +5,7 @@ pub type Refusal =
   | not_signed_in
   | bad_token
   | usage(expected: Text)
+  | not_a_lift
   | bad_name
   | bad_count
   | bad_row(line_number: Int, problem: RowProblem)
@@ -48,6 +49,7 @@ pub fn Refusal.describe(self) -> Text {
     :not_signed_in => "auth send AUTH TOKEN first"
     :bad_token => "auth that token isn't valid"
     :usage(expected) => "usage {expected}"
+    :not_a_lift => "usage only a LIFT has rejected features"
     :bad_name => "name a name is 1 to 64 letters, digits, dots, dashes and underscores"
     :bad_count => "count a count is a whole number from 1 up"
     :bad_row(line_number, problem) => "row line {line_number}: {problem.message}"

@@ -6,7 +6,7 @@ import ./alignment { Route }
 import ./chart
 import ./cursor { Cursor }
 import ./genomes { Translation }
-import ./query { Query, Row }
+import ./query { Query, Row, Selection }
 import ./room { Room }
 import ./track { Feature }
 
@@ -27,12 +27,12 @@ pub data Results {
 
 // ## What has to be saved
 
-spec fn is_kept(row: Row) -> Bool {
+spec fn is_kept(row: Row, selection: Selection) -> Bool {
   match row.finding {
     :itself | :overlap(_, _) | :remainder(_) | :upstream(_, _) => true
     :nothing_upstream | :no_direction => false
     :piece(piece, _, _) => piece.fate is :mapped(_)
-    :judged(outcome) => outcome.verdict is :lifted(_, _)
+    :judged(outcome) => (outcome.verdict is :lifted(_, _)) == (selection is :found)
   }
 }
 
@@ -44,13 +44,15 @@ spec fn is_kept_as(row: Row, saved: Feature) -> Bool {
     :nothing_upstream | :no_direction => false
     :piece(piece, _, _) =>
       piece.fate is :mapped(route) and route.carries(row.feature, piece.span, saved)
-    :judged(outcome) =>
-      outcome.verdict is :lifted(group, stretch) and saved == group.carry(row.feature, stretch)
+    :judged(outcome) => match outcome.verdict {
+      :lifted(group, stretch) => saved == group.carry(row.feature, stretch)
+      :rejected(_) => saved == row.feature
+    }
   }
 }
 
-spec fn are_kept_as(rows: [Row], saved: [Feature]) -> Bool {
-  kept = rows.filter(row => is_kept(row))
+spec fn are_kept_as(rows: [Row], selection: Selection, saved: [Feature]) -> Bool {
+  kept = rows.filter(row => is_kept(row, selection))
   saved.size == kept.size and every at in 0..kept.size { is_kept_as(kept[at], saved[at]) }
 }
 
@@ -131,11 +133,11 @@ spec fn is_mapped_to(translation: Translation, piece: Feature, place: Int) -> Bo
 // ## Collecting
 
 // Runs the whole query. It fails rather than return part of the result.
-pub fn collect(query: Query, edit room: Room) -> Results {
+pub fn collect(query: Query, selection: Selection, edit room: Room) -> Results {
   // **Saving.** Every row is kept or left out as README.md says, and every piece is counted.
   claim if succeeds {
     answers.are_all_answers(query, result.answered)
-      and are_kept_as(answers.rows_of(result.answered), result.features)
+      and are_kept_as(answers.rows_of(result.answered), selection, result.features)
       and result.tally.counts(answers.rows_of(result.answered))
   }
 
@@ -153,24 +155,24 @@ pub fn collect(query: Query, edit room: Room) -> Results {
 
   var cursor = Cursor(query), features = List<Feature>(), tally = Tally {}
   loop {
-    invariant are_kept_as(cursor.given, features) and tally.counts(cursor.given)
+    invariant are_kept_as(cursor.given, selection, features) and tally.counts(cursor.given)
 
     row = cursor.next_row() else break
     tally.count(row)
-    feature = feature_of(row) else continue
+    feature = feature_of(row, selection) else continue
     room.add_row(feature.chromosome.size + feature.name.size)
     features.push(feature)
   }
 
-  proof accounts_for_translation(query, cursor.answered, features)
+  proof accounts_for_translation(query, selection, cursor.answered, features)
   Results { features, tally, answered: cursor.answered }
 }
 
-fn feature_of(row: Row) -> Feature? {
+fn feature_of(row: Row, selection: Selection) -> Feature? {
   claim if result is some(saved) {
-    is_kept(row) and is_kept_as(row, saved)
+    is_kept(row, selection) and is_kept_as(row, saved)
   } else {
-    not is_kept(row)
+    not is_kept(row, selection)
   }
 
   match row.finding {
@@ -182,9 +184,10 @@ fn feature_of(row: Row) -> Feature? {
       :mapped(route) => route.carry(row.feature, piece.span)
       :ambiguous | :lost => none
     }
-    :judged(outcome) => match outcome.verdict {
-      :lifted(group, stretch) => group.carry(row.feature, stretch)
-      :rejected(_) => none
+    :judged(outcome) => match (outcome.verdict, selection) {
+      (:lifted(group, stretch), :found) => group.carry(row.feature, stretch)
+      (:rejected(_), :rejected) => row.feature
+      (:lifted(_, _), :rejected) | (:rejected(_), :found) => none
     }
   }
 }

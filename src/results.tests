@@ -12,6 +12,6 @@ test "a result that's over the limit is refused, and not cut short" {
 
   query = Query.scan(Track("hg38", List.filled(3, feature)))
   var enough = Room(3), too_little = Room(2)
-  expect collect(query, edit enough).features.size == 3
-  expect collect(query, edit too_little) fails Refusal.too_large(2)
+  expect collect(query, :found, edit enough).features.size == 3
+  expect collect(query, :found, edit too_little) fails Refusal.too_large(2)
 }

@@ -7,7 +7,7 @@ import ./dataset { Dataset }
 import ./genomes { Pair, Translation }
 import ./names { Name, Reference }
 import ./protocol { Command, CursorId, QueryRequest, RowCount }
-import ./query { Query }
+import ./query { Query, Selection }
 import ./refusal { Refusal }
 import ./researcher { Researcher }
 import ./results { Results }
@@ -55,7 +55,7 @@ pub fn Session.run(edit self, edit connection: listener.Connection, command: Com
     }
     :open(request) => @open(request)
     :fetch(id, count) => @fetch(edit connection, id, count)
-    :save(id, name) => @save_result(id, name)
+    :save(id, name, selection) => @save_result(id, name, selection)
     :close(id) => {
       _ = @cursors.swap_remove(id) else fail Refusal.no_cursor
       "OK"
@@ -148,22 +148,23 @@ fn Session.fetch(
 }
 
 // Saves the whole of a cursor's result, however much of it has been fetched.
-fn Session.save_result(self, id: CursorId, name: Name) -> Text {
+fn Session.save_result(self, id: CursorId, name: Name, selection: Selection) -> Text {
   // **Saved versions.** The new track is made of the features that were collected from this
   // cursor's query, and is on the version that they're on.
   claim before Track.new(version, kept) {
     @cursors.get(id) is some(open)
-      and version == open.query.result_genome()
-      and any results.collect(query, _) returned collected {
-        identical(query, open.query) and kept == collected.features
+      and version == open.query.result_genome(selection)
+      and any results.collect(query, selected, _) returned collected {
+        identical(query, open.query) and selected == selection and kept == collected.features
       }
   }
 
   cursor = @cursors.get(id) else fail Refusal.no_cursor
-  genome = cursor.query.result_genome()
+  if selection is :rejected and cursor.query is not :lift(_, _) { fail Refusal.not_a_lift }
+  genome = cursor.query.result_genome(selection)
   saving.in_turn(@researcher, () => {
     var room = Room(max_rows)
-    Results { features, tally, .. } = results.collect(cursor.query, edit room)
+    Results { features, tally, .. } = results.collect(cursor.query, selection, edit room)
     track = cores.compute(() => Track(genome, features)) else fail listener.EndReason.aborted
     saving.save(@researcher, name, :track(track))
 

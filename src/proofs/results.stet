@@ -1,8 +1,14 @@
 // Gets from what's known of each row of a translation to what's claimed of the whole track.
 part of results
 
-proof fn accounts_for_translation(query: Query, answered: [Answer], saved: [Feature]) {
-  require answers.are_all_answers(query, answered), are_kept_as(answers.rows_of(answered), saved)
+proof fn accounts_for_translation(
+  query: Query,
+  selection: Selection,
+  answered: [Answer],
+  saved: [Feature],
+) {
+  require answers.are_all_answers(query, answered),
+    are_kept_as(answers.rows_of(answered), selection, saved)
   claim if query is :translate(translation) and answers.reads_in_order(query) {
     adds_up(translation, answers.rows_of(answered), saved)
       and has_every_mapped(saved, translation)
@@ -26,7 +32,7 @@ spec fn adds_up(translation: Translation, rows: [Row], saved: [Feature]) -> Bool
 spec fn is_translated(translation: Translation, answered: [Answer], saved: [Feature]) -> Bool {
   translation.alignment.is_in_order()
     and answers.are_all_answers(:translate(translation), answered)
-    and are_kept_as(answers.rows_of(answered), saved)
+    and are_kept_as(answers.rows_of(answered), :found, saved)
 }
 
 spec fn size_of_piece(row: Row) -> Int { mapped_in(row) + ambiguous_in(row) + lost_in(row) }
@@ -67,12 +73,12 @@ proof fn pieces_add_up(translation: Translation, answered: [Answer]) {
 }
 
 proof fn kept_pieces_add_up(rows: [Row], saved: [Feature]) {
-  require are_kept_as(rows, saved), every row in rows { row.finding is :piece(_, _, _) }
+  require are_kept_as(rows, :found, saved), every row in rows { row.finding is :piece(_, _, _) }
   claim length_of(saved) == rows.sum(row => mapped_in(row))
 
-  kept = rows.filter(row => is_kept(row))
+  kept = rows.filter(row => is_kept(row, :found))
   prove saved.map(feature => feature.span.size()) == kept.map(row => mapped_in(row))
-  filter_sum(rows, row => is_kept(row), row => mapped_in(row))
+  filter_sum(rows, row => is_kept(row, :found), row => mapped_in(row))
 }
 
 proof fn pieces_line_up(translation: Translation, answer: Answer) {
@@ -130,7 +136,7 @@ proof fn is_saved(
   )
   row = answer.rows()[number]
   prove answers.rows_of(answered).has(row)
-  kept = answers.rows_of(answered).filter(other => is_kept(other))
+  kept = answers.rows_of(answered).filter(other => is_kept(other, :found))
   prove kept.has(row)
   place = kept.find(row) else return
   prove route.carries(answer.feature, pieces[number].span, saved[place])
@@ -171,7 +177,7 @@ proof fn has_source(
     saved[at].span.holds(place)
   claim is_mapped_to(translation, saved[at], place)
 
-  row = answers.rows_of(answered).filter(other => is_kept(other))[at]
+  row = answers.rows_of(answered).filter(other => is_kept(other, :found))[at]
   prove answers.rows_of(answered).has(row)
   prove any answer in answered { answer.rows().has(row) }
   answer = answered.first_where(other => other.rows().has(row)) else return
