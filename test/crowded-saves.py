@@ -21,6 +21,12 @@ def align(client, name, thousands):
     client.send("ALIGN made old new", f"{name} 0 5 {name} 0 5 +\n".encode() * (1_000 * thousands))
 
 
+def chain(client, name, thousands):
+    size = 1_000 * thousands
+    header = f"chain 0 {name} {size} + 0 {size} {name} {size} + 0 {size}\n".encode()
+    client.send("CHAIN made old new", header + b"1 0 0\n" * (size - 1) + b"1\n")
+
+
 def save(client, name, thousands):
     client.send(f"SAVE {client.cursors[name, thousands]} made")
 
@@ -53,7 +59,7 @@ try:
     for client in clients:
         open_cursors(client, names)
 
-    ways = [load, align, save]
+    ways = [load, align, chain, save]
     for make, name, crowd, thousands in product(
         ways, names, [clients[:1], clients], THOUSANDS_OF_ROWS
     ):
