@@ -134,6 +134,8 @@ spec fn is_mapped_to(translation: Translation, piece: Feature, place: Int) -> Bo
 
 // Runs the whole query. It fails rather than return part of the result.
 pub fn collect(query: Query, selection: Selection, edit room: Room) -> Results {
+  proved require selection is :found or query is :lift(_, _)
+
   // **Saving.** Every row is kept or left out as README.md says, and every piece is counted.
   claim if succeeds {
     answers.are_all_answers(query, result.answered)

@@ -9,6 +9,7 @@ proof fn accounts_for_translation(
 ) {
   require answers.are_all_answers(query, answered),
     are_kept_as(answers.rows_of(answered), selection, saved)
+  require selection is :found or query is :lift(_, _)
   claim if query is :translate(translation) and answers.reads_in_order(query) {
     adds_up(translation, answers.rows_of(answered), saved)
       and has_every_mapped(saved, translation)
