@@ -15,10 +15,56 @@ pub data Step { length: Position, gap: Position = 0, new_gap: Position = 0 }
 
 pub type Line = header(Header) | step(Step) | last(length: Position)
 
+// ## What a chain describes
+
+// Where the block after these steps begins, on each side.
+spec fn Header.after(self, steps: [Step]) -> (Int, Int) {
+  (
+    @source.start + steps.sum(step => step.length + step.gap),
+    @target.start + steps.sum(step => step.length + step.new_gap),
+  )
+}
+
+spec fn Header.describes(self, earlier: [Step], length: Int, found: Block?) -> Bool {
+  block = found else return length == 0
+  (start, new_start) = @after(earlier)
+  block.chromosome == @source.chromosome
+    and block.span.start == start
+    and block.span.end == start + length
+    and block.route.chromosome == @target.chromosome
+    and block.route.is_reversed == @is_reversed
+    and every offset in 0..length {
+      block.route.send(start + offset)
+        == if @is_reversed { @target.size - 1 - (new_start + offset) } else { new_start + offset }
+    }
+}
+
+spec fn Header.is_within_sizes(self) -> Bool {
+  @source.end <= @source.size and @target.end <= @target.size
+}
+
+// A chain may stop short of its ends until its last line, but never pass them.
+spec fn Header.allows(self, steps: [Step], is_finished: Bool) -> Bool {
+  (end, new_end) = @after(steps)
+  if is_finished {
+    end == @source.end and new_end == @target.end
+  } else {
+    end <= @source.end and new_end <= @target.end
+  }
+}
+
 // ## One chain
 
 // `at` and `new_at` are where its next block begins.
-type Chain { header: Header, line_number: Int, at: Position, new_at: Position }
+type Chain {
+  header: Header,
+  line_number: Int,
+  at: Position,
+  new_at: Position,
+  steps: ProofOnly<List<Step>> = proof_only([]),  // all since its header
+}
+  claim @header.is_within_sizes()
+  claim @at == @header.after(@steps).0 and @new_at == @header.after(@steps).1
 
 fn Chain.new(header: Header, line_number: Int) -> Chain {
   Header { source, target, .. } = header
@@ -40,6 +86,7 @@ fn Chain.advance(edit self, step: Step) -> Block? {
   block = if step.length > 0 { @next_block(step.length) } else { none }
   @at = next
   @new_at = new_next
+  @steps = proof_only(@steps + [step])
   block
 }
 
@@ -62,10 +109,52 @@ fn Chain.has_reached_ends(self) -> Bool {
 // passes.
 pub type Reader { open: Chain? = none }
 
-pub fn Reader.new() -> Reader { Reader {} }
+pub fn Reader.new() -> Reader {
+  claim result.open is none
+
+  Reader {}
+}
+
+spec fn step_in(line: Line) -> Step? {
+  match line {
+    :header(_) => none
+    :step(step) => step
+    :last(length) => Step { length, gap: 0, new_gap: 0 }
+  }
+}
 
 // Returns the line's block, if it has one.
 pub fn Reader.accept(edit self, line_number: Int, line: Line) -> Block? {
+  // A header begins a chain, unless it passes a size or the one before it is unfinished.
+  claim if line is :header(header) {
+    succeeds == (old @open is none and header.is_within_sizes())
+      and if succeeds {
+        result is none and @open is some(begun) and begun.header == header and begun.steps.size == 0
+      }
+  }
+
+  // Any other line has to belong to a chain, and a chain has to add up.
+  claim if step_in(line) is some(next) {
+    succeeds == (old @open is some(was) and was.header.allows(was.steps + [next], line is :last(_)))
+  }
+
+  // **Chains.** A line gives the block that it describes, after all that came before it.
+  claim if succeeds and step_in(line) is some(next) and old @open is some(was) {
+    was.header.describes(was.steps, next.length, result)
+      and if line is :last(_) {
+        @open is none
+      } else {
+        @open is some(now) and now.header == was.header and now.steps == was.steps + [next]
+      }
+  }
+
+  // No position is taken from beyond its chromosome, or sent off either end of its new one.
+  claim if succeeds and result is some(given) and old @open is some(was) {
+    every position in given.span.start..given.span.end {
+      position < was.header.source.size and 0 <= given.route.send(position) < was.header.target.size
+    }
+  }
+
   step = match line {
     :header(header) => {
       @require_finished()
@@ -87,5 +176,7 @@ pub fn Reader.accept(edit self, line_number: Int, line: Line) -> Block? {
 }
 
 pub fn Reader.require_finished(self) {
+  claim succeeds == (@open is none)
+
   if @open is some(chain) { fail chain.refusal(:unfinished) }
 }
