@@ -48,7 +48,8 @@ pub spec fn is_answer(query: Query, feature: Feature, findings: [Finding]) -> Bo
     :subtract(pair) => are_remainders(findings, feature, pair.other.features_on(here))
     :upstream(pair) => are_nearest(findings, feature, pair.other.features_on(here))
     :translate(translation) => are_pieces(findings, feature, translation.alignment.blocks_on(here))
-    :lift(_, _) => findings is [:judged(_)]
+    :lift(translation, percent) => findings is [:judged(outcome)]
+      and outcome.is_right(feature.span, translation.alignment.blocks_on(here), percent)
   }
 }
 

@@ -127,9 +127,7 @@ pub fn Finder.find(self, feature: Feature) -> List<Finding> {
     :subtract(gaps) => find_remainders(feature, gaps)
     :upstream(others, index) => find_upstream(feature, others, index)
     :translate(chart) => find_pieces(feature, chart)
-    :lift(chart, percent) => [
-      :judged(lift.judge(feature.span, chart.translate(feature.span), percent)),
-    ]
+    :lift(chart, percent) => [:judged(lift.judge(feature.span, chart, percent))]
   }
 }
 
