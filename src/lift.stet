@@ -270,6 +270,13 @@ fn extend(stretch: Span, next: Span, is_reversed: Bool) -> Span? {
 
 // The feature as it is on the new version, once it's lifted with this group.
 pub fn Group.carry(self, feature: Feature, stretch: Span) -> Feature {
+  claim result.chromosome == @chromosome and result.span == stretch and result.name == feature.name
+  claim match (@is_reversed, feature.strand) {
+    (true, :plus) => result.strand == :minus
+    (true, :minus) => result.strand == :plus
+    else => result.strand == feature.strand
+  }
+
   Feature {
     chromosome: @chromosome,
     span: stretch,

@@ -76,10 +76,16 @@ spec fn lost_in(row: Row) -> Int {
   if row.finding is :piece(piece, _, _) and piece.fate is :lost { piece.span.size() } else { 0 }
 }
 
+spec fn is_judged(row: Row, selection: Selection) -> Bool {
+  row.finding is :judged(_) and is_kept(row, selection)
+}
+
 spec fn Tally.counts(self, rows: [Row]) -> Bool {
   @mapped == rows.sum(row => mapped_in(row))
     and @ambiguous == rows.sum(row => ambiguous_in(row))
     and @lost == rows.sum(row => lost_in(row))
+    and @lifted == rows.count(row => is_judged(row, :found))
+    and @rejected == rows.count(row => is_judged(row, :rejected))
 }
 
 spec fn length_of(features: [Feature]) -> Int { features.sum(feature => feature.span.size()) }
@@ -155,6 +161,13 @@ pub fn collect(query: Query, selection: Selection, edit room: Room) -> Results {
     has_every_mapped(result.features, translation) and has_only_mapped(result.features, translation)
   }
 
+  // **Lifts.** Every feature is lifted once or rejected once, and is saved with its own kind.
+  claim if succeeds and query is :lift(translation, _) and answers.reads_in_order(query) {
+    result.tally.lifted + result.tally.rejected == translation.subject.features.items().size
+      and result.features.size
+        == if selection is :found { result.tally.lifted } else { result.tally.rejected }
+  }
+
   var cursor = Cursor(query), features = List<Feature>(), tally = Tally {}
   loop {
     invariant are_kept_as(cursor.given, selection, features) and tally.counts(cursor.given)
@@ -167,6 +180,7 @@ pub fn collect(query: Query, selection: Selection, edit room: Room) -> Results {
   }
 
   proof accounts_for_translation(query, selection, cursor.answered, features)
+  proof accounts_for_lift(query, selection, cursor.answered, features)
   Results { features, tally, answered: cursor.answered }
 }
 

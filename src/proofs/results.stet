@@ -1,4 +1,5 @@
-// Gets from what's known of each row of a translation to what's claimed of the whole track.
+// Gets from what's known of each row of a translation or a lift to what's claimed of the whole
+// track.
 part of results
 
 proof fn accounts_for_translation(
@@ -192,4 +193,41 @@ proof fn has_source(
   covers(pieces, answer.feature.span.start, answer.feature.span.end, position)
   prove is_mapped(translation, answer.feature, position, route)
   prove translation.subject.features.items().has(answer.feature)
+}
+
+proof fn accounts_for_lift(
+  query: Query,
+  selection: Selection,
+  answered: [Answer],
+  saved: [Feature],
+) {
+  require answers.are_all_answers(query, answered),
+    are_kept_as(answers.rows_of(answered), selection, saved)
+
+  spec rows = answers.rows_of(answered)
+  claim if query is :lift(_, _) and answers.reads_in_order(query) {
+    rows.count(row => is_judged(row, :found)) + rows.count(row => is_judged(row, :rejected))
+        == answered.size
+      and saved.size == rows.count(row => is_judged(row, selection))
+  }
+
+  if query is :lift(_, _) and answers.reads_in_order(query) {
+    each_is_judged_once(answered)
+    count_same(rows, row => is_judged(row, selection), row => is_kept(row, selection))
+  }
+}
+
+proof fn each_is_judged_once(answered: [Answer]) {
+  require every answer in answered { answer.findings is [:judged(_)] }
+
+  spec rows = answers.rows_of(answered)
+  claim rows.count(row => is_judged(row, :found)) + rows.count(row => is_judged(row, :rejected))
+    == answered.size
+  claim every row in rows { row.finding is :judged(_) }
+
+  last = answered.last() else return
+  earlier = answered[..answered.size - 1]
+  each_is_judged_once(earlier)
+  prove last.rows() == [Row { feature: last.feature, finding: last.findings[0] }]
+  prove rows == answers.rows_of(earlier) + last.rows()
 }
