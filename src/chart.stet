@@ -156,7 +156,7 @@ pub fn Chart.translate(self, feature: Span) -> List<Piece> {
   pieces
 }
 
-pub proof fn in_order(pieces: [Piece], start: Int, end: Int) {
+proof fn in_order(pieces: [Piece], start: Int, end: Int) {
   require tile(pieces, start, end)
   claim every later in 0..pieces.size {
     every earlier in 0..later { pieces[earlier].span.end <= pieces[later].span.start }

@@ -212,10 +212,6 @@ fn find_largest(sizes: Map<Group, Int>) -> Largest? {
 
   var largest: Largest? = none
   for group, size in sizes {
-    invariant if largest is some(so_far) and so_far.is_tied {
-      any rival, its_size in sizes { its_size == so_far.size and rival != so_far.group }
-    }
-
     invariant if largest is some(so_far) { not _rest.has(so_far.group) }
 
     if edit largest is some(best) and size <= best.size {
@@ -243,7 +239,6 @@ fn place(feature: Span, pieces: [Piece], kept: Group, blocks: ProofOnly<List<Blo
       blocks,
     )
 
-    proof piece_is_within(pieces, feature, at)
     prove every position in piece.span.start..piece.span.end {
       fate_at(blocks, position) == piece.fate
     }

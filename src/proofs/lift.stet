@@ -38,8 +38,6 @@ proof fn count_agrees(kind: Kind, pieces: [Piece], start: Int, end: Int, blocks:
   count_agrees(kind, pieces[..pieces.size - 1], start, cut, blocks)
   prove range_list(start, end) == range_list(start, cut) + range_list(cut, end)
   prove every position in cut..end { fate_at(blocks, position) == last.fate }
-  prove range_list(cut, end).count(position => kind.includes(fate_at(blocks, position)))
-    == if kind.includes(last.fate) { end - cut } else { 0 }
 }
 
 proof fn ties_agree(sizes: Map<Group, Int>, largest: Largest, feature: Span, blocks: [Block]) {
@@ -53,23 +51,10 @@ proof fn ties_agree(sizes: Map<Group, Int>, largest: Largest, feature: Span, blo
   claim number_of(:member(largest.group), feature, blocks) == largest.size
   claim largest.is_tied == is_tie(largest.size, feature, blocks)
 
-  prove number_of(:member(largest.group), feature, blocks) == largest.size
   prove every group, size in sizes { number_of(:member(group), feature, blocks) == size }
-  prove every group: Group {
-    if number_of(:member(group), feature, blocks) == largest.size {
-      sizes.get(group) == largest.size
-    }
-  }
 }
 
 // ## Placing
-
-proof fn piece_is_within(pieces: [Piece], feature: Span, at: Int) {
-  require chart.tile(pieces, feature.start, feature.end), 0 <= at < pieces.size
-  claim feature.start <= pieces[at].span.start and pieces[at].span.end <= feature.end
-
-  chart.in_order(pieces, feature.start, feature.end)
-}
 
 // The group's positions before `end` are in order, and `reached` is their new stretch.
 spec fn has_reached(
@@ -128,7 +113,4 @@ proof fn takes_piece(
       none => not group.is_in_order(feature, blocks)
     }
   }
-
-  prove group.place_of(part.start, feature, blocks) == route.send(part.start)
-  prove group.place_of(part.end - 1, feature, blocks) == route.send(part.end - 1)
 }

@@ -211,10 +211,7 @@ proof fn accounts_for_lift(
       and saved.size == rows.count(row => is_judged(row, selection))
   }
 
-  if query is :lift(_, _) and answers.reads_in_order(query) {
-    each_is_judged_once(answered)
-    count_same(rows, row => is_judged(row, selection), row => is_kept(row, selection))
-  }
+  if query is :lift(_, _) and answers.reads_in_order(query) { each_is_judged_once(answered) }
 }
 
 proof fn each_is_judged_once(answered: [Answer]) {
