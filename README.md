@@ -1,6 +1,6 @@
 # Genome interval query server
 
-A TCP server that joins genome annotations by overlap or proximity, and translates them between reference versions, reporting every piece that splits or fails to map. Researchers load private tracks, read results through cursors, and commit the useful ones for the laboratory.
+A TCP server that joins genome annotations by overlap or proximity, and translates them between reference versions, reporting every piece that splits or fails to map. It can also lift whole genes, starting from a UCSC chain file. Researchers load private tracks, read results through cursors, and commit the useful ones for the laboratory.
 
 ## Running it
 Give each researcher a random token of at least 16 bytes.
@@ -9,7 +9,11 @@ Give each researcher a random token of at least 16 bytes.
     export ANN=$(od -An -N16 -tx1 /dev/urandom | tr -d ' ')
     TOKENS="ann:$ANN" tmp/main --listen 127.0.0.1:7700 --data data &
 
-`TOKENS` is a list of `name:token` pairs with commas between them. Connections aren't encrypted, so use a tunnel on a network that you don't trust. Once it's listening, try this in bash:
+`TOKENS` is a list of `name:token` pairs with commas between them. Connections aren't encrypted, so use a tunnel on a network that you don't trust.
+
+**Never give a departed researcher's name to someone new.** Their data stays under that name, so whoever gets it can read their private tracks and drop what they shared.
+
+Once it's listening, try this in bash:
 
     exec 3<> /dev/tcp/127.0.0.1/7700
     cat >&3 << EOF
@@ -43,6 +47,63 @@ It prints:
     OK
     OK
 
+## Lifting genes with a chain file
+`TRANSLATE` cuts a gene at every gap. `LIFT` carries it over whole, or rejects it with a reason. For real files, put `$(zcat hg19ToHg38.over.chain.gz)` and `$(cut -f1-4,6 genes.bed)` in place of the rows below.
+
+    exec 3<> /dev/tcp/127.0.0.1/7700
+    cat >&3 << EOF
+    AUTH $ANN
+    CHAIN over hg19 hg38
+    chain 900 chr1 10000 + 100 400 chr1 20000 + 1100 1410 1
+    100 10 20
+    190
+
+    chain 500 chr1 10000 + 400 600 chr7 1000 - 300 495 2
+    50 5 0
+    145
+    END
+    LOAD genes19 hg19
+    chr1 150 350 a +
+    chr1 300 500 c +
+    chr1 398 600 e +
+    END
+    LIFT genes19 over
+    FETCH 1
+    SAVE 1 genes38
+    SAVE 1 failed rejected
+    QUIT
+    EOF
+    cat <&3
+
+That saves a and e as genes38, on hg38, and leaves c in failed, on hg19, to be tried again. It prints:
+
+    OK
+    OK 4
+    OK 3
+    OK 1
+    ROW chr1 150 350 a + 190 0 0 10 lifted chr1 1150 1360 a + forward
+    ROW chr1 300 500 c + 100 95 0 5 split
+    ROW chr1 398 600 e + 195 2 0 5 lifted chr7 505 700 e - reversed
+    OK 3 done
+    OK 2 lifted=2 rejected=1
+    OK 1 lifted=2 rejected=1
+    OK
+
+Each position is mapped, ambiguous or lost just as in `TRANSLATE`. A feature's mapped positions are grouped by new chromosome and direction. Those of the largest group are *kept*, and the rest are *stray*. The new stretch runs from the lowest to the highest new place of a kept position, gaps included.
+
+After the feature, a row has the counts `KEPT STRAY AMBIGUOUS LOST`, and the first of these verdicts that applies. PERCENT is a whole number from 1 to 100, and is 95 if it's left out. Shares are of the feature's whole length, without rounding.
+
+| Verdict | When |
+|-|-|
+| `unmapped` | No position is mapped |
+| `partial` | Under PERCENT is mapped |
+| `split` | Under PERCENT is kept, or groups tie for largest |
+| `shuffled` | The kept positions' new places don't strictly rise, or strictly fall if reversed |
+| `stretched` | The new stretch is over twice the feature's length |
+| `lifted FEATURE forward` or `lifted FEATURE reversed` | Otherwise. It's the new stretch, with the old name, and the strand turned around if reversed |
+
+**`LIFT` judges by blocks and not by chains, so it can differ from UCSC's liftOver.** An alignment doesn't record which chain a block came from, or its score. So a gene may be lifted across two chains, and where two chains disagree about a position, it's ambiguous.
+
 ## The protocol
 A request is a line of words. Its reply is any number of `ROW` lines, and then `OK …` or `ERR CODE explanation`. Positions count from 0 and a stretch excludes its end, as in BED, so `10 20` and `20 30` touch but don't overlap. A name that begins with `lab/` is shared, and any other is private.
 
@@ -51,16 +112,20 @@ A request is a line of words. Its reply is any number of `ROW` lines, and then `
 | `AUTH TOKEN` | Signs in. It has to be the first line | |
 | `LOAD NAME GENOME` | Saves the features that follow, up to a line `END` | their number |
 | `ALIGN NAME FROM TO` | Saves the blocks that follow, up to a line `END` | their number |
+| `CHAIN NAME FROM TO` | Does the same with the lines of a chain file | the number of blocks |
 | `LIST` | Sends `NAME track GENOME ROWS OWNER` or `NAME alignment FROM TO ROWS OWNER` for each | their number |
 | a query, below | Opens a cursor | its number |
 | `FETCH CURSOR [COUNT]` | Sends the next rows, or all that are left | their number, and `more` or `done` |
-| `SAVE CURSOR NAME` | Saves the whole result as a private track | its size, and a translation's totals of positions |
+| `SAVE CURSOR NAME` | Saves the whole result as a private track | its size, and a translation's totals of positions or a lift's of features |
+| `SAVE CURSOR NAME rejected` | Saves the features that a `LIFT` rejected, unchanged and on the old version | the same |
 | `CLOSE CURSOR` | Closes a cursor | |
 | `COMMIT NAME lab/NAME` | Shares a private track or alignment | |
 | `DROP NAME` | Removes something that you loaded, saved or committed | |
 | `QUIT` | Ends the connection | |
 
 A feature is `CHROMOSOME START END [NAME [STRAND]]`, where a strand is `+`, `-` or `.`. For a BED file, `cut -f1-4,6` gives that. A block is `CHROMOSOME START END NEW_CHROMOSOME NEW_START NEW_END DIRECTION`, where `-` marks a reversed section. Both of its stretches are numbered along the forward strand, and have the same length.
+
+A chain is a header, `chain SCORE CHROMOSOME SIZE + START END NEW_CHROMOSOME NEW_SIZE STRAND NEW_START NEW_END [ID]`, then any number of lines `LENGTH GAP NEW_GAP`, and a last line `LENGTH`. Each length but 0 makes a block, and the gaps are skipped after it. Where STRAND is `-`, the blocks are reversed, and new positions count from the far end. `ERR row` gives the number of a malformed line, or of the header of a chain that's unfinished, passes either size or doesn't add up to both its ends.
 
 A query goes through its first track in order of chromosome, start and end. Each row begins with the five words of a feature from that track.
 
@@ -71,11 +136,12 @@ A query goes through its first track in order of chromosome, start and end. Each
 | `SUBTRACT TRACK OTHER` | `START END` of a part that the other track doesn't cover | that part |
 | `UPSTREAM GENES OTHER` | `nearest FEATURE DISTANCE`, once for each tie, or `none`, or `unstranded` | the nearest feature |
 | `TRANSLATE TRACK ALIGNMENT` | `PIECE/PIECES START END`, and then `mapped FEATURE forward`, `mapped FEATURE reversed`, `ambiguous` or `lost` | a mapped piece, on the new version |
+| `LIFT TRACK ALIGNMENT [PERCENT]` | `KEPT STRAY AMBIGUOUS LOST` and a verdict, as above | a lifted feature, on the new version |
 
 A request that gets `ERR` changes nothing, except that after `ERR unsure`, or no reply, it may have been saved whole. `LIST` will tell, but a save goes on after its connection is lost, so give it time to end.
 
 ## Limits
-A track or an alignment has up to 2,000,000 rows, and a researcher may keep 1,000 names and 20,000,000 rows. A connection may have 32 cursors. A fetched result can be of any size. Tracks are held in memory as well as on disk, at about 150 MB for a million features, or twice that with the longest names. A load or a save gets `ERR full` unless about six times as much is free, beside what cursors and other saves take. The largest takes about 5 seconds to load and 1 or 2 to query. If its rows are all on one chromosome, a query can hold up other clients for most of a second.
+A track or an alignment has up to 2,000,000 rows, and a researcher may keep 1,000 names and 20,000,000 rows. A connection may have 32 cursors. A fetched result can be of any size. Tracks are held in memory as well as on disk, at about 150 MB for a million features, or twice that with the longest names. A load or a save gets `ERR full` unless about six times as much is free, beside what cursors and other saves take. The largest takes about 5 seconds to load and 1 or 2 to query. If its rows are all on one chromosome, a query can hold up other clients for most of a second. `LIFT` does that again for each feature that spans millions of blocks.
 
 If a file in the data folder is cut short, as by an interrupted copy, the server takes that for a crash. It starts without the latest saves, and only its log says so.
 
@@ -86,12 +152,16 @@ If a file in the data folder is cut short, as by an interrupted copy, the server
 - `SUBTRACT` leaves exactly the positions that nothing covers, each once.
 - `UPSTREAM` finds exactly the nearest features on the side that the gene's direction says, each tie once, and none that overlaps the gene.
 - `TRANSLATE` puts every position of a feature in exactly one piece. The piece is lost if no block holds the position, ambiguous if two disagree about it, and otherwise mapped as its blocks say. A block's positions keep their order, or in a reversed one are mirrored, and the strand is turned around.
+- `LIFT` gives each feature one row. Its four counts add up to its length, and count the fates that `TRANSLATE` gives its positions. Its verdict is the first that applies.
+- A lifted feature holds the new places of at least PERCENT of its positions, in order, on one chromosome and in one direction, and begins and ends on such a place.
 
-**Saved results.** `SAVE` makes its track of what the table above says of each row. A translation's three totals add up to the length of its track. Its saved pieces hold the new place of every mapped position and nothing else, and their lengths add up to the mapped total.
+**Saved results.** `SAVE` makes its track of what the table above says of each row. A translation's three totals add up to the length of its track. Its saved pieces hold the new place of every mapped position and nothing else, and their lengths add up to the mapped total. A lift's two totals add up to the number of its features, each of which goes into just one of its two saves.
 
 Those proofs begin with parsed rows, and end before a row is written as text or a track is handed to the store. They suppose that the second track, or the alignment, is in order. It's proved to be so when it's made, with no row lost or repeated, and to be the same when it's put together from its pages. That the store is given those pages in order, and keeps them, is only tested.
 
-**Versions.** The two tracks of a comparison are always on one genome version, and the alignment of a translation is always from its track's version. `SAVE` makes its track on the version of the tracks that were compared, or on the one that the alignment leads to.
+**Chain files.** Each parsed line gives exactly the block that it describes, given its header and the lines since, and none reaches outside either chromosome. Such a line is refused exactly when it's out of place, or its chain passes a size or doesn't add up. Feeding in the lines, gathering their blocks and checking at `END` that the last chain is finished are only tested.
+
+**Versions.** The two tracks of a comparison are always on one genome version, and the alignment of a translation or a lift is always from its track's version. `SAVE` makes its track on the version of the tracks that were compared, or on the one that the alignment leads to, except that rejected features stay on the one that it's from.
 
 **Privacy.**
 - What `LIST` finds, the tracks that a query is given, and whether and why the saved data refuses a query, a `COMMIT`, a `DROP` or a new name, are the same whatever other researchers keep privately. That includes the quotas. `LIST` finds all that's yours or shared, and nothing else.
@@ -106,8 +176,8 @@ These trust sign-in, each command to pass on who has signed in, and the store's 
 A change is refused if it gives a track or an alignment its name with more or fewer rows saved than it should have. The proved rules about whose names a change may touch, and about overwriting, are checked on every change too.
 
 ## What's only tested
-- Reading requests and rows, and writing replies. Each query is compared, from text to text, with a model that looks at one position at a time, also across the edges of pages.
+- Reading requests and rows, and writing replies. Each query is compared, from text to text, with a model that looks at one position at a time, also across the edges of pages. Chain files are compared with a model too.
 - That a command acts on the names that it was given, that a valid one is accepted, and that a track keeps its version in the store. Two researchers' replies are compared with a model that keeps their data apart, through restarts.
 - Checking a token, that a cursor belongs to its connection, and the sizes of the quotas.
-- That a save is whole or absent, is kept once it's confirmed, and leaves nothing behind if it fails. A large `LOAD`, `ALIGN` and `SAVE` each lose power before, between and after their batches, and get a sample of simulated crashes and disk faults.
+- That a save is whole or absent, is kept once it's confirmed, and leaves nothing behind if it fails. A large `LOAD`, `ALIGN`, `CHAIN` and `SAVE` each lose power before, between and after their batches, and get a sample of simulated crashes and disk faults.
 - The largest sizes, and a shortage of memory while several researchers save at once, by the scripts in test/ and slow/.
