@@ -119,6 +119,7 @@ A request is a line of words. Its reply is any number of `ROW` lines, and then `
 | `SAVE CURSOR NAME` | Saves the whole result as a private track | its size, and a translation's totals of positions or a lift's of features |
 | `SAVE CURSOR NAME rejected` | Saves the features that a `LIFT` rejected, unchanged and on the old version | the same |
 | `CLOSE CURSOR` | Closes a cursor | |
+| `POOL NAME TRACK TRACK…` | Saves all the features of two or more tracks as a private track | its size |
 | `COMMIT NAME lab/NAME` | Shares a private track or alignment | |
 | `DROP NAME` | Removes something that you loaded, saved or committed | |
 | `QUIT` | Ends the connection | |
@@ -137,6 +138,8 @@ A query goes through its first track in order of chromosome, start and end. Each
 | `UPSTREAM GENES OTHER` | `nearest FEATURE DISTANCE`, once for each tie, or `none`, or `unstranded` | the nearest feature |
 | `TRANSLATE TRACK ALIGNMENT` | `PIECE/PIECES START END`, and then `mapped FEATURE forward`, `mapped FEATURE reversed`, `ambiguous` or `lost` | a mapped piece, on the new version |
 | `LIFT TRACK ALIGNMENT [PERCENT]` | `KEPT STRAY AMBIGUOUS LOST` and a verdict, as above | a lifted feature, on the new version |
+
+`POOL` merges and clips nothing, and takes a track as often as it's listed. Features with the same chromosome, start and end come in the order that their tracks were listed, and then in `SCAN`'s. The new track is on the first track's genome version, and if any feature is on another, the reply is `ERR genome`, so translate or lift it first.
 
 A request that gets `ERR` changes nothing, except that after `ERR unsure`, or no reply, it may have been saved whole. `LIST` will tell, but a save goes on after its connection is lost, so give it time to end.
 

@@ -1,5 +1,6 @@
-// The tests that datasets have to pass before a query can use them together.
+// The tests that datasets have to pass before they can be used together.
 import ./alignment { Alignment }
+import ./names { Name }
 import ./refusal { Refusal }
 import ./track { Track }
 
@@ -30,4 +31,20 @@ pub fn Translation.new(subject: Track, alignment: Alignment) -> Translation {
 
   if subject.genome != alignment.from { fail Refusal.wrong_source(subject.genome, alignment.from) }
   Translation { subject, alignment }
+}
+
+// Tracks whose features may go into one track, on `genome`.
+pub type Pool { pub readonly genome: Name, pub readonly tracks: List<Track> }
+
+pub fn Pool.new(tracks: [Track]) -> Pool {
+  require not tracks.is_empty()
+
+  genome = tracks[0].genome
+  for track in tracks {
+    if track.genome != genome and track.features.size() > 0 {
+      fail Refusal.wrong_genome(genome, track.genome)
+    }
+  }
+
+  Pool { genome, tracks }
 }

@@ -717,6 +717,140 @@ test "SAVE keeps the rows that were already fetched too, and doesn't move the cu
   })
 }
 
+// ## Pooling
+
+fn load_replicates(connection: Str) {
+  load(connection, "rep1 hg38", ["chr1 100 200 a +", "chr2 5 10 b"])
+  load(connection, "rep2 hg38", ["chr1 100 200 c -", "chr1 50 100 d", "chr10 0 5 e"])
+}
+
+const pooled_replicates: List<Text> = [
+  "chr1 50 100 d .", "chr1 100 200 a +", "chr1 100 200 c -", "chr10 0 5 e .", "chr2 5 10 b .",
+]
+
+// The names of a track's features, in order.
+fn names_in(connection: Str, track: Str) -> Text {
+  result_of(connection, "SCAN {track}").map(row => Text(row.words().list()[3])).join(" ")
+}
+
+test "POOL saves its tracks' features as one track, opens no cursor and changes nothing else" {
+  with_server(() => {
+    sign_in("ann")
+    load_replicates("ann")
+    expect send("ann", "POOL both rep1 rep2") == ["OK 5"]
+    expect send("ann", "LIST") == [
+      "ROW both track hg38 5 ann",
+      "ROW rep1 track hg38 2 ann",
+      "ROW rep2 track hg38 3 ann",
+      "OK 3",
+    ]
+    expect send("ann", "SCAN both") == ["OK 1"]
+    expect send("ann", "FETCH 1") == pooled_replicates.map(row => "ROW {row}") + ["OK 5 done"]
+    expect names_in("ann", "rep1") == "a b" and names_in("ann", "rep2") == "d c e"
+  })
+}
+
+test "POOL takes a track each time that it's listed, in that order, and it may be empty" {
+  with_server(() => {
+    sign_in("ann")
+    load_replicates("ann")
+    expect send("ann", "POOL three rep2 rep1 rep2") == ["OK 8"]
+    expect names_in("ann", "three") == "d d c a c e e b"
+
+    load("ann", "empty hg38", [])
+    expect send("ann", "POOL copy empty rep1\nPOOL nothing empty empty") == ["OK 2", "OK 0"]
+    expect names_in("ann", "copy") == "a b" and names_in("ann", "nothing") == ""
+  })
+}
+
+test "genes that were lifted in two tries are pooled on the new version" {
+  with_server(() => {
+    sign_in("ann")
+    align("ann", "over hg19 hg38", ["chr1 0 100 chr1 1000 1100 +"])
+    load("ann", "genes hg19", ["chr1 10 20 g +", "chr1 60 110 h -"])
+    _ = send("ann", "LIFT genes over\nSAVE 1 first\nSAVE 1 failed rejected")
+    _ = send("ann", "LIFT failed over 80\nSAVE 2 second")
+    expect send("ann", "POOL genes38 first second") == ["OK 2"]
+    expect send("ann", "LIST").has("ROW genes38 track hg38 2 ann")
+    expect result_of("ann", "SCAN genes38") == ["chr1 1010 1020 g +", "chr1 1060 1100 h -"]
+
+    // The rejected gene is still on hg19.
+    expect send("ann", "POOL x first failed") == ["ERR genome hg38 isn't hg19, so translate first"]
+  })
+}
+
+test "POOL never puts a feature on another version, but an empty track has none to mislabel" {
+  with_server(() => {
+    sign_in("ann")
+    load_replicates("ann")
+    load("ann", "old hg19", ["chr1 0 5"])
+    load("ann", "empty hg19", [])
+    expect send("ann", "POOL x rep1 rep2 old") == ["ERR genome hg38 isn't hg19, so translate first"]
+    for tracks in ["old rep1", "empty rep1", "old empty rep1"] {
+      expect send("ann", "POOL x {tracks}") == ["ERR genome hg19 isn't hg38, so translate first"]
+    }
+
+    expect send("ann", "POOL x rep1 empty rep2") == ["OK 5"]
+    expect send("ann", "LIST").has("ROW x track hg38 5 ann")
+  })
+}
+
+test "a POOL that's refused changes nothing" {
+  with_server(() => {
+    sign_in("ann")
+    load_replicates("ann")
+    load("ann", "genes hg19", ["chr1 10 20 g +"])
+    align("ann", "over hg19 hg38", ["chr1 0 100 chr1 1000 1100 +"])
+    before = send("ann", "LIST")
+    for request in ["POOL", "POOL x", "POOL x rep1"] {
+      expect send("ann", request) == ["ERR usage POOL NAME TRACK TRACK..."]
+    }
+
+    expect send("ann", "POOL x rep1 rep2 absent") == ["ERR missing there's nothing named absent"]
+    expect send("ann", "POOL x genes over") == ["ERR kind over isn't a track"]
+    expect send("ann", "POOL rep1 rep1 rep2") == [name_taken]
+    for request in ["POOL lab/x rep1 rep2", "POOL x rep1 bob/rep2"] {
+      expect send("ann", request)
+        == ["ERR name a name is 1 to 64 letters, digits, dots, dashes and underscores"]
+    }
+
+    expect send("ann", "LIST") == before
+  })
+}
+
+test "a pool may take shared tracks, and outlives those that it was made of" {
+  with_server(() => {
+    for connection in ["ann", "bob"] { sign_in(connection) }
+    load_replicates("ann")
+    expect send("ann", "POOL both rep1 rep2\nCOMMIT rep1 lab/rep1") == ["OK 5", "OK"]
+    load("bob", "mine hg38", ["chr1 150 160 m"])
+    expect send("bob", "POOL ours mine lab/rep1") == ["OK 3"]
+    expect send("bob", "POOL x mine rep2") == ["ERR missing there's nothing named rep2"]
+    expect send("ann", "DROP lab/rep1\nDROP rep1") == ["OK", "OK"]
+
+    power_loss()
+    start([])
+    for connection in ["ann-again", "bob-again"] { sign_in(connection) }
+    expect names_in("bob-again", "ours") == "a m b"
+    expect result_of("ann-again", "SCAN both") == pooled_replicates
+  })
+}
+
+test "a pool waits for its owner's turn, and reads its tracks when that comes" {
+  with_server(() => {
+    for connection in ["ann-1", "ann-2"] { sign_in(connection) }
+    expect send("ann-1", "LOAD t hg38\nchr1 0 5") == []
+    expect send("ann-2", "POOL x t t") == []
+
+    // A send that gets no reply takes 10 seconds, so this keeps the load going for 5 minutes.
+    for _ in 0..30 { expect send("ann-1", "# still here") == [] }
+    expect write_bytes("ann-2", "", 1s).bytes() == "ERR busy try again later\n"
+    expect send("ann-2", "POOL x t t") == []
+    expect send("ann-1", "END") == ["OK 1"]
+    expect write_bytes("ann-2", "", 1s).bytes() == "OK 2\n"
+  })
+}
+
 // ## Sharing
 
 test "the laboratory can use what's committed, and only its author can remove it" {

@@ -29,6 +29,7 @@ pub type Command =
   | fetch(CursorId, count: RowCount?)
   | save(CursorId, name: Name, Selection)
   | close(CursorId)
+  | pool(name: Name, tracks: List<Reference>)
   | quit
 
 table Verb  | word: Str   | arguments: Str              | has_rows: Bool {
@@ -47,6 +48,7 @@ table Verb  | word: Str   | arguments: Str              | has_rows: Bool {
   fetch     | "FETCH"     | "CURSOR [COUNT]"            | false
   save      | "SAVE"      | "CURSOR NAME [rejected]"    | false
   close     | "CLOSE"     | "CURSOR"                    | false
+  pool      | "POOL"      | "NAME TRACK TRACK..."       | false
   quit      | "QUIT"      | ""                          | false
 }
 
@@ -89,6 +91,8 @@ pub fn parse(line: Str) -> Command {
     (:save, [cursor, name]) => :save(parse_cursor(cursor), parse_name(name), :found)
     (:save, [cursor, name, "rejected"]) => :save(parse_cursor(cursor), parse_name(name), :rejected)
     (:close, [cursor]) => :close(parse_cursor(cursor))
+    (:pool, [name, _, _, ..]) =>
+      :pool(parse_name(name), words[2..].map(track => parse_reference(track)))
     (:quit, []) => :quit
     else => fail Refusal.usage("{verb.word} {verb.arguments}".trim_end())
   }

@@ -4,8 +4,9 @@ import server/listener
 import ./alignment { Alignment }
 import ./cursor { Cursor }
 import ./dataset { Dataset }
-import ./genomes { Pair, Translation }
+import ./genomes { Pair, Pool, Translation }
 import ./names { Name, Reference }
+import ./pool
 import ./protocol { Command, CursorId, QueryRequest, RowCount }
 import ./query { Query, Selection }
 import ./refusal { Refusal }
@@ -60,6 +61,7 @@ pub fn Session.run(edit self, edit connection: listener.Connection, command: Com
       _ = @cursors.swap_remove(id) else fail Refusal.no_cursor
       "OK"
     }
+    :pool(name, tracks) => @save_pool(name, tracks)
     :quit => "OK"
   }
 }
@@ -176,4 +178,34 @@ fn Session.save_result(self, id: CursorId, name: Name, selection: Selection) -> 
       :lift(_, _) => "OK {size} lifted={tally.lifted} rejected={tally.rejected}"
     }
   }) else fail Refusal.busy
+}
+
+// ## Pooling
+
+fn Session.save_pool(self, name: Name, listed: [Reference]) -> Text {
+  saving.in_turn(@researcher, () => {
+    sources = @look_up_pool(listed)
+    var room = Room(max_rows)
+    features = pool.collect(sources, edit room)
+    genome = sources.genome
+    track = cores.compute(() => Track(genome, features)) else fail listener.EndReason.aborted
+    saving.save(@researcher, name, :track(track))
+    "OK {track.features.size()}"
+  }) else fail Refusal.busy
+}
+
+// The tracks are all read at one moment, and aren't affected by later changes.
+fn Session.look_up_pool(self, listed: [Reference]) -> Pool {
+  state = database.state()
+  var tracks = List<Track>(), size = 0
+  for name in listed {
+    track = state.track(@researcher, name)
+
+    // A line can list the largest track 2,000 times, and reading them all would hold others up.
+    size += track.features.size()
+    if size > max_rows { fail Refusal.too_large(max_rows) }
+    tracks.push(track)
+  }
+
+  Pool(tracks)
 }
