@@ -836,6 +836,57 @@ test "a pool may take shared tracks, and outlives those that it was made of" {
   })
 }
 
+test "a pool counts toward its owner's quota" {
+  with_server(() => {
+    sign_in("ann")
+    load("ann", "t hg38", ["chr1 0 5"])
+    for number in 1..1_000 { expect send("ann", "POOL p{number} t t") == ["OK 2"] }
+    expect send("ann", "POOL x t t") == ["ERR quota a researcher may keep 1000 names"]
+  })
+}
+
+// There are few places, so that features often tie.
+data Spot { is_on_chr2: Bool, starts_later: Bool, ends_later: Bool }
+
+fn Spot.row(self, name: Str) -> Text {
+  chromosome = if @is_on_chr2 { "chr2" } else { "chr10" }
+  "{chromosome} {if @starts_later { 10 } else { 9 }} {if @ends_later { 100 } else { 20 }} {name} -"
+}
+
+type Tracks = List<List<Spot>> where 2 <= it.size <= 5
+
+test "POOL gives what fetching its tracks and loading all their rows does" (tracks: Tracks) {
+  with_server(() => {
+    sign_in("ann")
+    var listed = "", fetched = List<Text>()
+    for number, spots in tracks {
+      // The names fall, so that sorting by name would be noticed.
+      rows = List.filled_by(spots.size, at => spots[at].row("{9 - number}.{spots.size - at}"))
+      load("ann", "t{9 - number} hg38", rows)
+      listed.add(" t{9 - number}")
+      fetched += result_of("ann", "SCAN t{9 - number}")
+    }
+
+    load("ann", "by_hand hg38", fetched)
+    expect send("ann", "POOL pooled{listed}") == ["OK {fetched.size}"]
+    expect result_of("ann", "SCAN pooled") == result_of("ann", "SCAN by_hand")
+  })
+}
+
+test "ties keep their order across the edges of pages" {
+  with_server(() => {
+    sign_in("ann")
+    size = rows_per_page + 1
+    for track in ["a", "b"] {
+      rows = List.filled_by(size, n => "c 0 5 {track}{size - n}")
+      load("ann", "{track} hg38", rows)
+    }
+
+    expect send("ann", "POOL x b a b") == ["OK {3 * size}"]
+    expect names_in("ann", "x") == ["b", "a", "b"].map(track => names_in("ann", track)).join(" ")
+  })
+}
+
 test "a pool waits for its owner's turn, and reads its tracks when that comes" {
   with_server(() => {
     for connection in ["ann-1", "ann-2"] { sign_in(connection) }

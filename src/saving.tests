@@ -11,7 +11,7 @@ const size = pages_per_change * (rows_per_page + 1)
 const page_count = pages_per_change + 1
 
 // The ways to make a dataset. Each makes Ann's "big", with `size` rows.
-type Way = load | align | chain | save
+type Way = load | align | chain | save | pool
 
 // Loads what it needs, and returns the request that makes the dataset.
 fn Way.prepare(self) -> Text {
@@ -33,6 +33,10 @@ fn Way.prepare(self) -> Text {
       load("ann", "stack hg38", List.filled(pages_per_change, "c 0 {size}"))
       "OVERLAP units stack\nSAVE 1 big"
     }
+    :pool => {
+      load("ann", "units hg38", unit_rows(rows_per_page + 1))
+      "POOL big{" units".repeat(pages_per_change)}"
+    }
   }
 }
 
@@ -48,7 +52,7 @@ fn Way.expect_every_row(self, connection: Str) {
         "c 0 {size + 1} . . 2/2 {size} {size + 1} lost",
       ]
     }
-    :save => {
+    :save | :pool => {
       expect result_of(connection, "SCAN big")
         == unit_rows(rows_per_page + 1).flat_map(row => List.filled(pages_per_change, row))
     }
@@ -125,6 +129,10 @@ test "whatever fails, a large SAVE is saved whole or not at all" {
   with_server(() => expect_whole_or_absent(:save))
 }
 
+test "whatever fails, a large POOL is saved whole or not at all" {
+  with_server(() => expect_whole_or_absent(:pool))
+}
+
 test "large saves that are made at once, beside a drop, each keep their own rows" {
   with_server(() => {
     researchers = ["ann", "bob"]
@@ -140,5 +148,30 @@ test "large saves that are made at once, beside a drop, each keep their own rows
     })
 
     for at, name in researchers { expect result_of(name, "SCAN t") == rows[at] }
+  })
+}
+
+test "a pool has all of a track that's dropped meanwhile, or is refused" {
+  with_server(() => {
+    for connection in ["ann", "bob", "ann-2"] { sign_in(connection) }
+    rows = unit_rows(size / 2 + 1)
+    load("ann", "t hg38", rows)
+    expect send("ann", "COMMIT t lab/t\nDROP t") == ["OK", "OK"]
+    (anns, bobs, _) = simulate(only: [], () => {
+      tasks.all(
+        () => send("ann", "POOL big lab/t lab/t"),
+        () => send("bob", "POOL big lab/t lab/t"),
+        () => { expect send("ann-2", "DROP lab/t") == ["OK"] },
+      )
+    })
+
+    for (name, reply) in [("ann", anns), ("bob", bobs)] {
+      if is_listed(name) {
+        expect reply == ["OK {2 * rows.size}"]
+        expect result_of(name, "SCAN big") == rows.flat_map(row => List.filled(2, row))
+      } else {
+        expect reply == ["ERR missing there's nothing named lab/t"]
+      }
+    }
   })
 }

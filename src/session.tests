@@ -20,6 +20,7 @@ type Action =
   | drop(Target)
   | commit(Word, Word)
   | query(Verb, Target, Target, save_as: Word)
+  | pool(Word, Target, Target, third: Target?)
   | restart
 
 type Script = List<(Person, Action)> where it.size <= 30
@@ -35,7 +36,7 @@ fn Version.other(self) -> Version {
   if self is :v1 { :v2 } else { :v1 }
 }
 
-// A track has one feature at most. All of them are in the same place, and each load names its own.
+// All features are in the same place, and each load makes one with a name of its own.
 type Contents = track(Version, features: List<Text>) | alignment(from: Version)
 
 data Item { owner: Person, contents: Contents }
@@ -118,17 +119,31 @@ fn View.result_of(self, verb: Verb, subject: Target, other: Target) -> Result {
 
   var rows = List<Text>(), kept = List<Text>()
   for feature in features {
-    match (verb, others.first()) {
-      (:overlap, some(met)) => rows.push("{feature} {met} 5")
-      (:subtract, none) => rows.push("{feature} 0 5")
-      (:upstream, _) => rows.push("{feature} none")
-      else => continue
+    findings: List<Text> = match verb {
+      :overlap => others.map(met => "{met} 5")
+      :subtract if others.is_empty() => ["0 5"]
+      :upstream => ["none"]
+      else => []
     }
 
-    if verb is not :upstream { kept.push(feature) }
+    for finding in findings {
+      rows.push("{feature} {finding}")
+      if verb is not :upstream { kept.push(feature) }
+    }
   }
 
   Result { rows, saved: :track(version, kept), confirmation: "OK {kept.size}" }
+}
+
+fn View.pool(edit self, word: Word, targets: [Target]) -> Text {
+  tracks = targets.map(target => @track(target))
+  version = tracks[0].0
+  if tracks.any(track => track.0 != version and not track.1.is_empty()) {
+    return "ERR genome {version.name} isn't {version.other().name}, so translate first"
+  }
+
+  features = tracks.flat_map(track => track.1)
+  @add(:own(word), :track(version, features), "OK {features.size}")
 }
 
 // Takes the action on the server too, and expects the same replies.
@@ -160,6 +175,12 @@ fn View.act(edit self, connection: Str, action: Action, step: Int) {
       expect send(connection, "COMMIT {word.name} lab/{shared.name}") == [expected]
     }
     :query(verb, subject, other, word) => @query(connection, verb, subject, other, word)
+    :pool(word, first, second, third) => {
+      var targets: List<Target> = [first, second]
+      if third is some(target) { targets.push(target) }
+      expect send(connection, "POOL {word.name} {targets.map(target => target.text()).join(" ")}")
+        == [@pool(word, targets) catch refused { refused.reply }]
+    }
     :restart => {}
   }
 }
@@ -229,4 +250,16 @@ const opening: List<(Person, Action)> = [
 
 test "the same holds once both have private datasets, and one is shared" (script: Script) {
   with_server(() => play(opening + script))
+}
+
+test "the same holds once a pooled track is shared" (script: Script) {
+  pooling: List<(Person, Action)> = [
+    (:bob, :pool(:x, :own(:y), :lab(:x), :own(:y))),
+    (:bob, :commit(:x, :y)),
+    (:bob, :drop(:own(:y))),
+    (:bob, :query(:overlap, :own(:x), :lab(:y), :y)),
+    (:bob, :drop(:own(:y))),
+  ]
+
+  with_server(() => play(opening + pooling + script))
 }
