@@ -31,6 +31,16 @@ def save(client, name, thousands):
     client.send(f"SAVE {client.cursors[name, thousands]} made")
 
 
+def pool(client, name, thousands):
+    client.send("POOL made" + f" part{len(name)}" * thousands)
+
+
+def load_parts(client, names):
+    """Gives the client tracks of 1,000 rows, to be pooled."""
+    for name in names:
+        client.expect(f"LOAD part{len(name)} old", "OK 1000", f"{name} 0 5 {name} +\n".encode() * 1_000)
+
+
 def open_cursors(client, names):
     """Gives the client a cursor for each size of result, on tracks that are small themselves."""
     client.cursors = {}
@@ -58,14 +68,15 @@ try:
     clients = [Client(researcher) for researcher in RESEARCHERS]
     for client in clients:
         open_cursors(client, names)
+        load_parts(client, names)
 
-    ways = [load, align, chain, save]
+    ways = [load, align, chain, save, pool]
     for make, name, crowd, thousands in product(
         ways, names, [clients[:1], clients], THOUSANDS_OF_ROWS
     ):
         print(f"{len(crowd)} {make.__name__} {thousands},000 rows, names of {len(name)}", flush=True)
-        with ThreadPoolExecutor(len(crowd)) as pool:
-            saved = list(pool.map(lambda client: is_saved(client, make, name, thousands), crowd))
+        with ThreadPoolExecutor(len(crowd)) as threads:
+            saved = list(threads.map(lambda client: is_saved(client, make, name, thousands), crowd))
 
         assert all(saved) or len(crowd) * thousands > 50, "a size that fits was refused"
         for client, was_saved in zip(crowd, saved):

@@ -50,7 +50,7 @@ class Client:
         began = time.monotonic()
         self.send(request, rows)
         row, line = self.receive()
-        print(f"{time.monotonic() - began:5.1f} s  {request}", flush=True)
+        print(f"{time.monotonic() - began:5.1f} s  {request[:80]}", flush=True)
         assert line == reply, f"{request} gave {line!r}"
         assert last_row is None or row == f"ROW {last_row}", f"{request} ended with {row!r}"
 
