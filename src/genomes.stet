@@ -35,9 +35,18 @@ pub fn Translation.new(subject: Track, alignment: Alignment) -> Translation {
 
 // Tracks whose features may go into one track, on `genome`.
 pub type Pool { pub readonly genome: Name, pub readonly tracks: List<Track> }
+  // No feature is passed off as being on another version.
+  claim every track in @tracks { track.genome == @genome or track.features.items().size == 0 }
 
 pub fn Pool.new(tracks: [Track]) -> Pool {
   require not tracks.is_empty()
+  claim fails == any track in tracks {
+    track.genome != tracks[0].genome and track.features.items().size > 0
+  }
+
+  claim if succeeds {
+    result.genome == tracks[0].genome and identical(result.tracks, tracks)
+  }
 
   genome = tracks[0].genome
   for track in tracks {

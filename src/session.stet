@@ -183,20 +183,32 @@ fn Session.save_result(self, id: CursorId, name: Name, selection: Selection) -> 
 // ## Pooling
 
 fn Session.save_pool(self, name: Name, listed: [Reference]) -> Text {
+  // What's saved is the track that was made of the listed ones.
+  claim before saving.save(_, _, saved) {
+    any Session.look_up_pool(_, _, names) returned sources {
+      names == listed and any pool.combine(combined, _) returned track {
+        identical(combined, sources) and identical(saved, :track(track))
+      }
+    }
+  }
+
   saving.in_turn(@researcher, () => {
-    sources = @look_up_pool(listed)
+    sources = @look_up_pool(database.state(), listed)
     var room = Room(max_rows)
-    features = pool.collect(sources, edit room)
-    genome = sources.genome
-    track = cores.compute(() => Track(genome, features)) else fail listener.EndReason.aborted
+    track = pool.combine(sources, edit room)
     saving.save(@researcher, name, :track(track))
     "OK {track.features.size()}"
   }) else fail Refusal.busy
 }
 
 // The tracks are all read at one moment, and aren't affected by later changes.
-fn Session.look_up_pool(self, listed: [Reference]) -> Pool {
-  state = database.state()
+fn Session.look_up_pool(self, state: State, listed: [Reference]) -> Pool {
+  claim if succeeds {
+    result.tracks.size == listed.size and every at in 0..listed.size {
+      identical(result.tracks[at], state.track(@researcher, listed[at]))
+    }
+  }
+
   var tracks = List<Track>(), size = 0
   for name in listed {
     track = state.track(@researcher, name)

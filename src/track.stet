@@ -43,6 +43,14 @@ spec fn are_ends_in_order(one: Feature, next: Feature) -> Bool {
     or one.span.end <= next.span.end
 }
 
+// Features with the same chromosome, start and end are in the order that they have in `given`.
+pub spec fn Track.keeps_ties_of(self, given: [Feature]) -> Bool {
+  keeps_ties(@features.items(), given, (one, other) => {
+    (one.chromosome, one.span.start, one.span.end)
+      < (other.chromosome, other.span.start, other.span.end)
+  })
+}
+
 pub fn Track.new(genome: Name, take features: List<Feature>) -> Track {
   claim result.genome == genome and result.is_in_order()
 
@@ -53,6 +61,7 @@ pub fn Track.new(genome: Name, take features: List<Feature>) -> Track {
 
   // No feature is lost or repeated.
   claim is_permutation(result.features.items(), old features)
+  claim result.keeps_ties_of(old features)
 
   features.sort_by(feature => (feature.chromosome[..], feature.span.start, feature.span.end))
   Track { genome, features: Paged(features) }
