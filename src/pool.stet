@@ -32,7 +32,6 @@ pub fn combine(pool: Pool, edit room: Room) -> Track {
     pooled.features.items().count_of(feature)
       == pool.tracks.sum(track => track.features.items().count_of(feature))
   } by {
-    permutation_count_of(pooled.features.items(), features_of(pool.tracks), feature)
     counts_add_up(pool.tracks, feature)
   }
 
@@ -44,8 +43,6 @@ fn collect(pool: Pool, edit room: Room) -> List<Feature> {
 
   var features = List<Feature>()
   for done, track in pool.tracks {
-    invariant features == features_of(pool.tracks[..done])
-
     for at in 0..track.features.size() {
       invariant features == features_of(pool.tracks[..done]) + track.features.items()[..at]
 
