@@ -144,13 +144,13 @@ A query goes through its first track in order of chromosome, start and end. Each
 A request that gets `ERR` changes nothing, except that after `ERR unsure`, or no reply, it may have been saved whole. `LIST` will tell, but a save goes on after its connection is lost, so give it time to end.
 
 ## Limits
-A track or an alignment has up to 2,000,000 rows, and a researcher may keep 1,000 names and 20,000,000 rows. A connection may have 32 cursors. A fetched result can be of any size. Tracks are held in memory as well as on disk, at about 150 MB for a million features, or twice that with the longest names. A load or a save gets `ERR full` unless about six times as much is free, beside what cursors and other saves take. The largest takes about 5 seconds to load and 1 or 2 to query. If its rows are all on one chromosome, a query can hold up other clients for most of a second. `LIFT` does that again for each feature that spans millions of blocks.
+A track or an alignment has up to 2,000,000 rows, and a researcher may keep 1,000 names and 20,000,000 rows. A connection may have 32 cursors. A fetched result can be of any size. Tracks are held in memory as well as on disk, at about 150 MB for a million features, or twice that with the longest names. A load, a save or a pool gets `ERR full` unless about six times as much is free, beside what cursors and other saves take. The largest takes about 5 seconds to load and 1 or 2 to query. Pooling takes about as long as saving a `SCAN` of as many features, or twice that if hundreds of tracks are listed. If its rows are all on one chromosome, a query can hold up other clients for most of a second. `LIFT` does that again for each feature that spans millions of blocks.
 
 If a file in the data folder is cut short, as by an interrupted copy, the server takes that for a crash. It starts without the latest saves, and only its log says so.
 
 ## What's proved
 **Queries.** src/answers.stet says what each has to find, in terms of whole tracks. A cursor gives exactly those rows, each once, for every feature of its first track, wherever the pages and the fetches end.
-- A track is put in order of chromosome, start and end when it's made.
+- A track is put in order of chromosome, start and end when it's made, and ties stay in the order that they were given.
 - `OVERLAP` finds each feature on the same chromosome that shares a position, and no others, so touching never counts.
 - `SUBTRACT` leaves exactly the positions that nothing covers, each once.
 - `UPSTREAM` finds exactly the nearest features on the side that the gene's direction says, each tie once, and none that overlaps the gene.
@@ -162,9 +162,11 @@ If a file in the data folder is cut short, as by an interrupted copy, the server
 
 Those proofs begin with parsed rows, and end before a row is written as text or a track is handed to the store. They suppose that the second track, or the alignment, is in order. It's proved to be so when it's made, with no row lost or repeated, and to be the same when it's put together from its pages. That the store is given those pages in order, and keeps them, is only tested.
 
+**Pooling.** The track that `POOL` hands over to be saved has each feature as many times as the listed tracks have it between them, and nothing else. Ties are in the order of the list, and then of each track. That the store keeps it, also once a listed track is dropped, that the listed tracks keep their names, and that a valid request is accepted, are only tested.
+
 **Chain files.** Each parsed line gives exactly the block that it describes, given its header and the lines since, and none reaches outside either chromosome. Such a line is refused exactly when it's out of place, or its chain passes a size or doesn't add up. Feeding in the lines, gathering their blocks and checking at `END` that the last chain is finished are only tested.
 
-**Versions.** The two tracks of a comparison are always on one genome version, and the alignment of a translation or a lift is always from its track's version. `SAVE` makes its track on the version of the tracks that were compared, or on the one that the alignment leads to, except that rejected features stay on the one that it's from.
+**Versions.** The two tracks of a comparison are always on one genome version, and the alignment of a translation or a lift is always from its track's version. `SAVE` makes its track on the version of the tracks that were compared, or on the one that the alignment leads to, except that rejected features stay on the one that it's from. `POOL` never puts a feature on another version than its track's.
 
 **Privacy.**
 - What `LIST` finds, the tracks that a query is given, and whether and why the saved data refuses a query, a `COMMIT`, a `DROP` or a new name, are the same whatever other researchers keep privately. That includes the quotas. `LIST` finds all that's yours or shared, and nothing else.
@@ -179,8 +181,8 @@ These trust sign-in, each command to pass on who has signed in, and the store's 
 A change is refused if it gives a track or an alignment its name with more or fewer rows saved than it should have. The proved rules about whose names a change may touch, and about overwriting, are checked on every change too.
 
 ## What's only tested
-- Reading requests and rows, and writing replies. Each query is compared, from text to text, with a model that looks at one position at a time, also across the edges of pages. Chain files are compared with a model too.
+- Reading requests and rows, and writing replies. Each query is compared, from text to text, with a model that looks at one position at a time, also across the edges of pages. Chain files are compared with a model too, and `POOL` with fetching its tracks and loading their rows.
 - That a command acts on the names that it was given, that a valid one is accepted, and that a track keeps its version in the store. Two researchers' replies are compared with a model that keeps their data apart, through restarts.
 - Checking a token, that a cursor belongs to its connection, and the sizes of the quotas.
-- That a save is whole or absent, is kept once it's confirmed, and leaves nothing behind if it fails. A large `LOAD`, `ALIGN`, `CHAIN` and `SAVE` each lose power before, between and after their batches, and get a sample of simulated crashes and disk faults.
+- That a save is whole or absent, is kept once it's confirmed, and leaves nothing behind if it fails. A large `LOAD`, `ALIGN`, `CHAIN`, `SAVE` and `POOL` each lose power before, between and after their batches, and get a sample of simulated crashes and disk faults.
 - The largest sizes, and a shortage of memory while several researchers save at once, by the scripts in test/ and slow/.
