@@ -157,10 +157,16 @@ test "a pool has all of a track that's dropped meanwhile, or is refused" {
     rows = unit_rows(size / 2 + 1)
     load("ann", "t hg38", rows)
     expect send("ann", "COMMIT t lab/t\nDROP t") == ["OK", "OK"]
+
+    // Bob's pool races the drop too, or comes just after it.
+    bobs_delay = each(0s, 1s)
     (anns, bobs, _) = simulate(only: [], () => {
       tasks.all(
         () => send("ann", "POOL big lab/t lab/t"),
-        () => send("bob", "POOL big lab/t lab/t"),
+        () => {
+          wait(bobs_delay)
+          send("bob", "POOL big lab/t lab/t")
+        },
         () => { expect send("ann-2", "DROP lab/t") == ["OK"] },
       )
     })
