@@ -149,33 +149,40 @@ A track or an alignment has up to 2,000,000 rows, and a researcher may keep 1,00
 If a file in the data folder is cut short, as by an interrupted copy, the server takes that for a crash. It starts without the latest saves, and only its log says so.
 
 ## What's proved
-**Queries.** src/answers.stet says what each has to find, in terms of whole tracks. A cursor gives exactly those rows, each once, for every feature of its first track, wherever the pages and the fetches end.
+The proofs say what's in an answer, and not that a request gets one. That a valid request is accepted, and that a shortage of memory gets `ERR full`, are only tested. REVIEWS.md has two cases where a save resets its connection instead.
+
+**Queries.** A cursor gives every row of its result once, and no others. That `FETCH` sends each of those rows, wherever it stops, and rightly says `more` or `done`, is only tested. src/answers.stet has the exact rules.
 - A track is put in order of chromosome, start and end when it's made, and ties stay in the order that they were given.
 - `OVERLAP` finds each feature on the same chromosome that shares a position, and no others, so touching never counts.
 - `SUBTRACT` leaves exactly the positions that nothing covers, each once.
 - `UPSTREAM` finds exactly the nearest features on the side that the gene's direction says, each tie once, and none that overlaps the gene.
-- `TRANSLATE` puts every position of a feature in exactly one piece. The piece is lost if no block holds the position, ambiguous if two disagree about it, and otherwise mapped as its blocks say. A block's positions keep their order, or in a reversed one are mirrored, and the strand is turned around.
-- `LIFT` gives each feature one row. Its four counts add up to its length, and count the fates that `TRANSLATE` gives its positions. Its verdict is the first that applies.
+- `TRANSLATE` puts every position of a feature in exactly one piece. The piece is lost if no block holds the position, ambiguous if two disagree about it, and otherwise mapped as its blocks say. A forward block keeps its positions in order. A reversed block mirrors them, and turns the strand around.
+- `LIFT` gives each feature one row. Its four counts add up to the feature's length, and agree with `TRANSLATE`. Its verdict is the first that applies.
 - A lifted feature holds the new places of at least PERCENT of its positions, in order, on one chromosome and in one direction, and begins and ends on such a place.
 
-**Saved results.** `SAVE` makes its track of what the table above says of each row. A translation's three totals add up to the length of its track. Its saved pieces hold the new place of every mapped position and nothing else, and their lengths add up to the mapped total. A lift's two totals add up to the number of its features, each of which goes into just one of its two saves.
+**Saved results.** `SAVE` keeps just what the table of queries says. A translation's three totals add up to the length of its track. Its saved pieces hold the new place of every mapped position and nothing else, and their lengths add up to the mapped total. A lift's two totals add up to the number of its features, each of which goes into just one of its two saves.
 
-Those proofs begin with parsed rows, and end before a row is written as text or a track is handed to the store. They suppose that the second track, or the alignment, is in order. It's proved to be so when it's made, with no row lost or repeated, and to be the same when it's put together from its pages. That the store is given those pages in order, and keeps them, is only tested.
+**Pooling.** `POOL` makes a track with every feature of every listed track, once for each time that the track is listed, and nothing else. Ties are in the order of the list, and then of each track. That the listed tracks are still there afterwards, and that dropping one leaves the pool there, are only tested.
 
-**Pooling.** The track that `POOL` hands over to be saved has each feature as many times as the listed tracks have it between them, and nothing else. Ties are in the order of the list, and then of each track. That the store keeps it, also once a listed track is dropped, that the listed tracks keep their names, and that a valid request is accepted, are only tested.
+**Chain files.** Each line of a chain gives exactly the block that it describes, and no block reaches outside either chromosome. A well-formed line is refused exactly when it's out of place, or its chain runs past a chromosome's size or doesn't add up. Feeding in the lines, gathering their blocks and checking at `END` that the last chain is finished are only tested.
 
-**Chain files.** Each parsed line gives exactly the block that it describes, given its header and the lines since, and none reaches outside either chromosome. Such a line is refused exactly when it's out of place, or its chain passes a size or doesn't add up. Feeding in the lines, gathering their blocks and checking at `END` that the last chain is finished are only tested.
+**Versions.**
+- Two tracks are only compared if they're on the same genome version.
+- A track is only translated or lifted by an alignment from its own version.
+- A saved translation or lift is on the new version. Rejected features, and every other saved result, stay on the version that they were on.
+- `POOL` never changes a feature's version.
 
-**Versions.** The two tracks of a comparison are always on one genome version, and the alignment of a translation or a lift is always from its track's version. `SAVE` makes its track on the version of the tracks that were compared, or on the one that the alignment leads to, except that rejected features stay on the one that it's from. `POOL` never puts a feature on another version than its track's.
+**Where those proofs stop.** They begin once a line has been parsed, and end before a row is written as text or a track is stored. They rely on the store to give back each track and alignment as it was made: in order, whole and on its version. Making one so is proved, and so is splitting it into pages and joining them again. Storing and finding those pages is only tested.
 
 **Privacy.**
-- What `LIST` finds, the tracks that a query is given, and whether and why the saved data refuses a query, a `COMMIT`, a `DROP` or a new name, are the same whatever other researchers keep privately. That includes the quotas. `LIST` finds all that's yours or shared, and nothing else.
-- A change that's made for a researcher adds and removes only their own private names, and only shared names that they're the author of. No name is overwritten.
-- No change alters the rows of anything that has a name, or of another researcher's unfinished save, and no two researchers' names lead to the same stored rows.
+- `LIST` finds all that's yours or shared, and nothing else.
+- What others keep privately makes no difference to the tracks that you read, to your quotas, or to whether you may use a name, `COMMIT` or `DROP`. This is proved of one step at a time, for the steps that src/privacy.stet lists.
+- You can add and remove only your own private names and your own commits. No name is overwritten.
+- Nothing alters the rows of a saved track or alignment, and nobody can alter another researcher's unfinished save. No two researchers' names lead to the same stored rows. This is proved from an empty store on, and isn't checked of data that an earlier version saved.
 
-These trust sign-in, each command to pass on who has signed in, and the store's library. The first covers the uses that src/privacy.stet lists, one at a time. The last is proved from an empty store on, and isn't checked of data that an earlier version saved. None covers timing or memory, which researchers share, so a slow reply or `ERR full` can show that others are using the server.
+These rely on sign-in, on each command acting for whoever signed in, and on the store's library. None covers timing or memory, which researchers share, so a slow reply or `ERR full` can show that others are using the server.
 
-**Sign-in.** At most one line is read before a client is signed in or turned away. That a full server then makes room for a researcher, by ending clients that haven't sent that line, is only tested.
+**Sign-in.** An attempt to sign in reads at most one line. That a failed attempt ends the connection, and that a full server makes room for a researcher by ending clients that haven't sent that line, are only tested.
 
 ## What's checked at run time
 A change is refused if it gives a track or an alignment its name with more or fewer rows saved than it should have. The proved rules about whose names a change may touch, and about overwriting, are checked on every change too.
