@@ -44,3 +44,37 @@ I tried the gaps that README.md and NOTES.md name. These could hurt someone.
 - A full quota of 20,000,000 rows, with short names and the longest, and a restart. Filling a small server's memory, and restarting it.
 - Waiting 100 seconds for a turn, and over 5 minutes. Reading a long reply slowly.
 - A write that fails, a damaged or missing log, and a second server on the same folder, also through a link.
+
+## 2027-01-07, second review, at 685a799
+One small bug, of the same kind as the two above. I found no wrong row, no lost track and no leak between researchers. *N blocks* and *N features* are as above.
+
+### Bug 3. Saving a one-feature lift resets the connection when memory is short
+It needs no colleague and no begun cursor, and is far below 2 GiB.
+
+**Input.** Start the server with `STET_MEMORY=1G`. As the only researcher:
+1. `ALIGN al hg19 hg38` with 1,000,000 blocks, and `LOAD one hg19` with `chr1 0 200`.
+2. `LOAD fK hg19` with 100,000 features, for K from 0 to 44. Each gets `OK`, and the server's resident memory is then about 660 MB.
+3. On a new connection, `LIFT one al 50`, which gets `OK 1`, and then `SAVE 1 x`.
+
+**Right answer.** `OK 1 lifted=1 rejected=0` or `ERR full`, on a connection that goes on working. README.md promises `ERR full` for a save that doesn't fit. NOTES.md allows a reset if a connection's cursors take more than is left, which covers a `FETCH`, but this cursor was never fetched from.
+
+**What it did.** It reset the connection with no reply, in four runs of four. A `LOAD` of another 100,000 features then got `OK`. Saving `TRANSLATE one al` gets `ERR full` in some states and a reset in others, such as after a restart with 42 of those tracks.
+
+### More on bug 2
+One cursor is enough. With no `STET_MEMORY`, align 2,000,000 blocks whose chromosomes' names have 100 characters, and load one feature that spans them all. `TRANSLATE`, `FETCH 1 10` and `SAVE 1 x` reset the connection. Without the `FETCH`, the save gets `OK 2000000`.
+
+### For the owner to decide
+- **Copying the data folder while the server runs isn't a safe backup,** and README.md gives no other way. I copied it a file at a time, at about 40 MB/s, during large loads and drops. Of 14 finished copies, five wouldn't start (exit code 4). One started without two tracks that had been confirmed before the copy began, and its log only mentioned incomplete lines. With a plain, fast `cp`, one copy in 157 lacked such a track. README.md only warns of an interrupted copy.
+- **The server accepts more data than it can then query.** After step 2 of bug 3, `FETCH` of `TRANSLATE one al` resets its connection too, though it has only four rows. NOTES.md allows that. Connections are reset at three quarters of the memory limit, which no page says.
+- **A space in a tab-separated chromosome's name shifts the columns, without an error.** The three columns `scaffold 12`, `100` and `200` are loaded as `scaffold 12 100`, named `200`. Unlike the case of `gene -` above, the positions are wrong.
+- **`TOKENS` accepts two settings that look like mistakes.** The name `Ann Lee` gives `LIST` rows an extra word. With a space in place of a comma between two pairs, the server starts, and neither token signs in.
+
+### What else I tried, and found right
+- Every row of `SCAN`, `OVERLAP`, `SUBTRACT`, `UPSTREAM` and `TRANSLATE` against a model of my own, at full size: 60,000 genes and 2,000,000 unsorted peaks on about 3,000 chromosomes, and a chain file of 354,960 blocks. Another researcher read them through `lab/`, before and after a rewrite of the log and a kill.
+- Ten connections that load, pool, query, save and drop on a small server, also through 31 kills and stops. What was confirmed stayed, and the server had as much room afterwards as before. Queries and `SAVE`s were sometimes reset for memory.
+- Thirty rounds of the largest `LOAD` and `SAVE` on one connection, dropped from another. Neither memory nor the data folder kept growing.
+- Filling memory by `POOL`, by `SAVE` and by small loads, and restarting. Loading straight after a `DROP` or an `ERR full`.
+- Time limits on the real clock: loads that take 14 and 16 minutes to arrive, a 16-minute `FETCH`, 16 minutes between requests, and silence before and within one. I didn't wait out the hour.
+- A full server whose strangers fail to sign in and go on sending. A researcher got in after 8 seconds.
+- 2,000,000 chromosomes, nested blocks, positions up to the limit, and 100,000,000 comments or bad rows. Others waited 1.1 seconds at most.
+- Researchers named an, ann and anna, odd numbers and names in requests, a last line with no newline, and a data folder among other files or inside another.
