@@ -138,6 +138,43 @@ test "a row with an empty column is refused, and its other columns aren't moved 
   })
 }
 
+test "a tab-separated feature with a space inside a column is refused" {
+  with_server(() => {
+    sign_in("ann")
+    problem = "a column between tabs has to be one word"
+    expect send_rows("ann", "LOAD a hg19", ["chr1\t0\t5", "scaffold 12\t100\t200"])
+      == ["ERR row line 2: {problem}"]
+    for row in ["chr1\t100\t200\tgene -", "chr1\t100 200"] {
+      expect send_rows("ann", "LOAD a hg19", [row]) == ["ERR row line 1: {problem}"]
+    }
+
+    expect send("ann", "LIST") == ["OK 0"]
+  })
+}
+
+test "spaces are harmless around a column, in a comment, and in a row with no tab between fields" {
+  with_server(() => {
+    sign_in("ann")
+    rows = [
+      "#chrom\tstart\tend of it",
+      "chr1 \t 10\t20\tg \t+",
+      "chr1 30 40 gene -",
+      "chr1 50 60\t",
+    ]
+    expect send_rows("ann", "LOAD a hg19", rows) == ["OK 3"]
+    expect result_of("ann", "SCAN a") == ["chr1 10 20 g +", "chr1 30 40 gene -", "chr1 50 60 . ."]
+  })
+}
+
+test "the rows of ALIGN and CHAIN may mix tabs and spaces" {
+  with_server(() => {
+    sign_in("ann")
+    align("ann", "al hg19 hg38", ["chr1 0 100\tchr1 0 100\t+"])
+    lines = ["chain 1 chr1 1000 + 0 110 chr1 1000 + 0 120 1", "50\t10 20", "50"]
+    expect send_rows("ann", "CHAIN ch hg19 hg38", lines) == ["OK 2"]
+  })
+}
+
 test "a load that's cut off saves nothing" {
   with_server(() => {
     for connection in ["ann-1", "ann-2"] { sign_in(connection) }
