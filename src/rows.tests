@@ -75,6 +75,9 @@ table Cell | text: Str {
   middle   | "200"
   high     | "300"
   plus     | "+"
+  padded   | " 400 "
+  numbers  | "100 200"
+  stranded | "500 -"
 }
 
 // Every row of this many cells.
@@ -87,11 +90,11 @@ fn tabbed(cells: [Cell]) -> Text { cells.map(cell => cell.text).join("\t") }
 
 fn column(cells: [Cell], at: Int) -> Text {
   cell = cells.get(at) else return "."
-  if cell.text.is_blank() { "." } else { cell.text }
+  if cell.text.is_blank() { "." } else { cell.text.trim() }
 }
 
 test "each field of a feature comes from its own column, or the row is refused" {
-  for cells in rows_of_cells(each(3..=6)) {
+  for cells in rows_of_cells(each(2..=6)) {
     parsed = parse_feature(tabbed(cells)) catch _ { continue }
     expect format_feature(parsed) == List.filled_by(5, at => column(cells, at)).join(" ")
   }
