@@ -24,12 +24,13 @@ SPEC.md is a short brief, so these were decided here.
 11. A chain file gives exactly the blocks that it describes, or saves nothing.
 12. A pooled track has every feature of every listed track, once for each time that the track is listed, and nothing else.
 13. Pooling leaves the listed tracks as they were, and dropping one of them afterwards leaves the pooled track as it was.
+14. A tab-separated feature is loaded with each column in its own place, or the whole load is refused.
 
 ## Other rules
 - A track's, an alignment's or a genome's name is 1 to 64 letters, digits, dots, dashes and underscores. A chromosome's or a feature's is 1 to 100 printable ASCII characters. All are compared exactly, so `chr1` isn't `1`, and `hg38` isn't `GRCh38`.
 - A position is at most 1,000,000,000,000. The server doesn't know chromosomes' lengths, and none is circular. A stretch with no positions is refused.
 - One bad row refuses the whole load, and the reply gives its line, counted from the one after the request. Blank lines, and rows that begin with `#`, are skipped. Repeated rows are kept.
-- Spaces and tabs both separate a row's fields, so a name can't have a space. A row that begins with a tab, or has two tabs with no field between them, is refused, since a column is missing. Tabs at its end are ignored.
+- Spaces and tabs both separate a row's fields, so a name can't have a space. A block or a chain's line may mix them. A row that begins with a tab, or has two tabs with no field between them, is refused, since a column is missing. Tabs at its end are ignored.
 - A chain file's lines follow those two rules too, so a blank line doesn't end a chain. Of several faults, the first to come to light is reported: a chain that runs past an end is refused there, before its later lines are looked at.
 - A chain's sizes, lengths and gaps are whole numbers from 0 to the largest position. Its score and ID can be any word. A chain may have no blocks, and chains aren't compared with each other, so two may overlap, or give one chromosome different sizes.
 - A name that's in use is never replaced. Drop it first.

@@ -124,7 +124,7 @@ A request is a line of words. Its reply is any number of `ROW` lines, and then `
 | `DROP NAME` | Removes something that you loaded, saved or committed | |
 | `QUIT` | Ends the connection | |
 
-A feature is `CHROMOSOME START END [NAME [STRAND]]`, where a strand is `+`, `-` or `.`. For a BED file, `cut -f1-4,6` gives that. A block is `CHROMOSOME START END NEW_CHROMOSOME NEW_START NEW_END DIRECTION`, where `-` marks a reversed section. Both of its stretches are numbered along the forward strand, and have the same length.
+A feature is `CHROMOSOME START END [NAME [STRAND]]`, where a strand is `+`, `-` or `.`. For a BED file, `cut -f1-4,6` gives that. If there's a tab between any two of a feature's fields, each column has to be one word, or the load gets `ERR row`. Spaces around a column are ignored. A block is `CHROMOSOME START END NEW_CHROMOSOME NEW_START NEW_END DIRECTION`, where `-` marks a reversed section. Both of its stretches are numbered along the forward strand, and have the same length.
 
 A chain is a header, `chain SCORE CHROMOSOME SIZE + START END NEW_CHROMOSOME NEW_SIZE STRAND NEW_START NEW_END [ID]`, then any number of lines `LENGTH GAP NEW_GAP`, and a last line `LENGTH`. Each length but 0 makes a block, and the gaps are skipped after it. Where STRAND is `-`, the blocks are reversed, and new positions count from the far end. `ERR row` gives the number of a malformed line, or of the header of a chain that's unfinished, passes either size or doesn't add up to both its ends.
 

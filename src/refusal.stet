@@ -28,6 +28,7 @@ pub table RowProblem | message: Str {
   feature_fields     | "expected CHROMOSOME START END [NAME [STRAND]]"
   block_fields       | "expected CHROMOSOME START END NEW_CHROMOSOME NEW_START NEW_END DIRECTION"
   empty_column       | "a column is empty (write . for a missing name)"
+  spaced_column      | "a column between tabs has to be one word"
   label              | "a chromosome or a feature's name is 1 to 100 printable ASCII characters"
   position           | "a position is a whole number from 0 to 1000000000000"
   empty              | "the end has to be after the start"

@@ -12,7 +12,13 @@ import ./track { Feature, Strand }
 // ## Reading
 
 pub fn parse_feature(line: [u8]) -> Feature {
-  match fields_of(line) {
+  fields = fields_of(line)
+
+  // No column is empty, so any extra field is a second word in one, and would shift the rest.
+  column_count = line.trim_end().split('\t').count()
+  if column_count > 1 and fields.size > column_count { fail RowProblem.spaced_column }
+
+  match fields {
     [chromosome, start, end] => feature(chromosome, start, end, ".", ".")
     [chromosome, start, end, name] => feature(chromosome, start, end, name, ".")
     [chromosome, start, end, name, strand] => feature(chromosome, start, end, name, strand)

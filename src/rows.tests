@@ -1,6 +1,7 @@
-test "a feature's name and strand are optional, and tabs separate fields as spaces do" {
+test "a feature's name and strand are optional, and either tabs or spaces separate its fields" {
   gene = Feature { chromosome: "chr1", span: Span { start: 0, end: 5 }, name: "g", strand: :minus }
-  expect parse_feature("chr1\t0  5 g\t-") == gene
+  expect parse_feature("chr1 0  5 g -\t ") == gene
+  expect parse_feature("chr1\t0  5 g\t-") fails :spaced_column
   expect parse_feature(" chr1\t0\t5\tg\t-\t\t") == gene
   expect parse_feature("chr1 0 5 g") == Feature { ..gene, strand: :unstranded }
   expect parse_feature("chr1 0 5") == Feature { ..gene, name: ".", strand: :unstranded }
@@ -97,6 +98,14 @@ test "each field of a feature comes from its own column, or the row is refused" 
   for cells in rows_of_cells(each(2..=6)) {
     parsed = parse_feature(tabbed(cells)) catch _ { continue }
     expect format_feature(parsed) == List.filled_by(5, at => column(cells, at)).join(" ")
+  }
+}
+
+test "no byte in a column, or in place of one, moves the others" {
+  odd: List<u8> = [u8(each(0..256))]
+  for name in [odd, concat(["g", odd, "+"])] {
+    parsed = parse_feature(concat(["chr1\t0\t5\t", name, "\t-"])) catch _ { continue }
+    expect parsed.name.bytes == name and parsed.strand == :minus
   }
 }
 
