@@ -13,15 +13,17 @@ def token(researcher):
     return f"{researcher}-0123456789abcdef"
 
 
+TOKENS = ",".join(f"{name}:{token(name)}" for name in RESEARCHERS)
+
+
 def start_server(max_files=None, **settings):
     def limit_files():
         if max_files is not None:
             resource.setrlimit(resource.RLIMIT_NOFILE, (max_files, max_files))
 
-    tokens = ",".join(f"{name}:{token(name)}" for name in RESEARCHERS)
     server = subprocess.Popen(
         [os.environ["PROGRAM"], "--listen", f"127.0.0.1:{PORT}", "--data", "data"],
-        env={**os.environ, **settings, "TOKENS": tokens},
+        env={**os.environ, **settings, "TOKENS": TOKENS},
         stdout=subprocess.PIPE,
         preexec_fn=limit_files,
     )
@@ -53,6 +55,18 @@ class Client:
         print(f"{time.monotonic() - began:5.1f} s  {request[:80]}", flush=True)
         assert line == reply, f"{request} gave {line!r}"
         assert last_row is None or row == f"ROW {last_row}", f"{request} ended with {row!r}"
+
+    def rows(self, request):
+        """Returns all the rows of a reply, which has to end with OK."""
+        self.send(request)
+        rows = []
+        while (line := self.replies.readline().decode().strip()).startswith("ROW "):
+            rows.append(line.removeprefix("ROW "))
+        assert line.startswith(f"OK {len(rows)}"), f"{request} gave {line!r}"
+        return rows
+
+    def names(self):
+        return [row.split()[0] for row in self.rows("LIST")]
 
     def query(self, query, row_count, last_row):
         self.send(query)
