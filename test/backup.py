@@ -1,15 +1,27 @@
 #!/usr/bin/env python3
 """Starts, backs up and restores the built server with README.md's own commands."""
+import itertools
 import os
 import re
 import signal
 import subprocess
 import textwrap
+import time
+from concurrent.futures import ThreadPoolExecutor
 from pathlib import Path
 
 from support.driver import PORT, TOKENS, Client
 
 README = (Path(__file__).parent.parent / "README.md").read_text()
+
+# This stands in for cp. It takes its time over each file, as a copy to a slow disk does.
+SLOW_CP = """
+cp() {
+  local from="${@: -2:1}" to="${@: -1}"
+  mkdir "$to" || return
+  for file in "$from"/*; do command cp -p "$file" "$to" && sleep 0.2 || return; done
+}
+"""
 
 
 def commands_under(heading):
@@ -86,6 +98,61 @@ def undo_a_drop(operator):
     assert bob.rows("FETCH 1") == ["chr1 10 20 g +", "chr1 30 40 gene -", "chr1 50 60 . ."]
 
 
+def churn(researcher, prefix, kept):
+    """Loads small tracks to keep and large ones to drop, until the server stops."""
+    client = Client(researcher)
+    large = f"{'c' * 100} 0 5 {'p' * 100} +\n".encode() * 50_000
+    for name in (f"{prefix}-{number}" for number in itertools.count()):
+        steps = [
+            (f"LOAD {name} hg19", f"chr1 0 5 {name} +\n".encode()),
+            (f"LOAD {name}-large hg19", large),
+            (f"DROP {name}-large", None),
+        ]
+        for request, rows in steps:
+            try:
+                client.send(request, rows)
+                reply = client.receive()[1]
+            except ConnectionError:
+                return
+            if not reply.startswith("OK"):
+                return
+        kept.append((researcher, name))
+
+
+def back_up_while_busy(operator):
+    """Whatever the server is doing, a backup has all that was confirmed before it began."""
+    operator.shell.stdin.write(SLOW_CP)
+    confirmed = []
+    for turn, delay in enumerate([0.3, 1.0, 2.0]):
+        kept = []
+        with ThreadPoolExecutor() as threads:
+            churns = [threads.submit(churn, who, turn, kept) for who in ["cy", "di", "ed"]]
+            while not kept and not any(each.done() for each in churns):
+                time.sleep(0.05)
+            time.sleep(delay)
+            assert not any(each.done() for each in churns), "a load or a drop failed"
+            confirmed += kept
+            operator.restore(operator.back_up())
+
+        for researcher, name in confirmed:
+            Client(researcher).query(f"SCAN {name}", 1, f"chr1 0 5 {name} +")
+
+        # What's saved after a restore has to last too.
+        Client("flo").expect(f"LOAD t{turn} hg19", "OK 1", f"chr1 0 5 t{turn} +\n".encode())
+        confirmed.append(("flo", f"t{turn}"))
+
+
+def miss_the_server(operator):
+    """If the commands don't stop the server, they mustn't copy or replace its data."""
+    backup = operator.back_up()
+    before = sorted(os.listdir())
+    for heading in ["Backing up", "Restoring"]:
+        Path("server.pid").write_text("")
+        commands = f"BACKUP={backup}\n{commands_under(heading)}"
+        assert operator.run(commands + "wait $!; echo listening as before\n") == []
+        assert sorted(os.listdir()) == before
+
+
 def time_out(*_):
     raise TimeoutError("the server didn't start")
 
@@ -95,5 +162,7 @@ operator = Operator()
 try:
     operator.start()
     undo_a_drop(operator)
+    back_up_while_busy(operator)
+    miss_the_server(operator)
 finally:
     operator.leave()
