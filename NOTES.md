@@ -25,6 +25,7 @@ SPEC.md is a short brief, so these were decided here.
 12. A pooled track has every feature of every listed track, once for each time that the track is listed, and nothing else.
 13. Pooling leaves the listed tracks as they were, and dropping one of them afterwards leaves the pooled track as it was.
 14. A tab-separated feature is loaded with each column in its own place, or the whole load is refused.
+15. A backup made as README.md says has everything that was confirmed, and not dropped, before it began.
 
 ## Other rules
 - A track's, an alignment's or a genome's name is 1 to 64 letters, digits, dots, dashes and underscores. A chromosome's or a feature's is 1 to 100 printable ASCII characters. All are compared exactly, so `chr1` isn't `1`, and `hg38` isn't `GRCh38`.

@@ -7,7 +7,8 @@ Give each researcher a random token of at least 16 bytes.
 
     stet build
     export ANN=$(od -An -N16 -tx1 /dev/urandom | tr -d ' ')
-    TOKENS="ann:$ANN" tmp/main --listen 127.0.0.1:7700 --data data &
+    export TOKENS="ann:$ANN"
+    tmp/main --listen 127.0.0.1:7700 --data data & echo $! > server.pid
 
 `TOKENS` is a list of `name:token` pairs with commas between them. Connections aren't encrypted, so use a tunnel on a network that you don't trust.
 
@@ -104,6 +105,38 @@ After the feature, a row has the counts `KEPT STRAY AMBIGUOUS LOST`, and the fir
 
 **`LIFT` judges by blocks and not by chains, so it can differ from UCSC's liftOver.** An alignment doesn't record which chain a block came from, or its score. So a gene may be lifted across two chains, and where two chains disagree about a position, it's ambiguous.
 
+## Backing up
+**Never copy the data folder while the server is running.** Such a copy may not start, or may start without tracks that were confirmed long before, and give no error.
+
+These commands stop the server, wait until it has ended, copy its data and start it again. Run them in bash, in the folder where it was started, with `TOKENS` set as it was then. Researchers lose their connections and cursors, and any load or save that's unfinished.
+
+    kill "$(cat server.pid)"
+    while kill -0 "$(cat server.pid)" 2> /dev/null; do sleep 1; done
+    BACKUP=backup-$(date +%Y%m%d-%H%M%S)
+    ! (: < /dev/tcp/127.0.0.1/7700) 2> /dev/null &&
+      cp -a data "$BACKUP.partial" && sync && mv -T "$BACKUP.partial" "$BACKUP" &&
+      echo "saved $BACKUP"
+    tmp/main --listen 127.0.0.1:7700 --data data & echo $! > server.pid
+
+There's a backup only if that prints `saved` and a folder's name. It then has everything that was confirmed, and not dropped, before you began. Nothing is copied while a server is still listening, as when server.pid is out of date. Keep a copy of the whole folder on another disk, and keep it private, since it has everyone's tracks.
+
+### Restoring
+**Never swap or overwrite the data folder under a running server.** A load may still get `OK`, and be gone after the next restart.
+
+**A restore brings back whatever was dropped since the backup, even shared tracks,** which the whole laboratory can then read again. It also loses whatever was saved since. So tell the researchers, who will have to repeat both.
+
+Set `BACKUP` to the name of the backup's folder, and run these in the same way. If the server has already ended, leave out the first two lines.
+
+    kill "$(cat server.pid)"
+    while kill -0 "$(cat server.pid)" 2> /dev/null; do sleep 1; done
+    ! (: < /dev/tcp/127.0.0.1/7700) 2> /dev/null &&
+      rm -rf data.partial && cp -a "$BACKUP" data.partial && sync &&
+      mkdir -p data && mv -T data "replaced-$(date +%Y%m%d-%H%M%S)" && mv -T data.partial data &&
+      sync && echo "restored $BACKUP"
+    tmp/main --listen 127.0.0.1:7700 --data data & echo $! > server.pid
+
+It has worked if that prints `restored`. Again, nothing is done while a server is still listening. The backup is left as it was, and the data that it replaced is kept in a folder whose name begins with `replaced-`.
+
 ## The protocol
 A request is a line of words. Its reply is any number of `ROW` lines, and then `OK …` or `ERR CODE explanation`. Positions count from 0 and a stretch excludes its end, as in BED, so `10 20` and `20 30` touch but don't overlap. A name that begins with `lab/` is shared, and any other is private.
 
@@ -192,4 +225,5 @@ A change is refused if it gives a track or an alignment its name with more or fe
 - That a command acts on the names that it was given, that a valid one is accepted, and that a track keeps its version in the store. Two researchers' replies are compared with a model that keeps their data apart, through restarts.
 - Checking a token, that a cursor belongs to its connection, and the sizes of the quotas.
 - That a save is whole or absent, is kept once it's confirmed, and leaves nothing behind if it fails. A large `LOAD`, `ALIGN`, `CHAIN`, `SAVE` and `POOL` each lose power before, between and after their batches, and get a sample of simulated crashes and disk faults.
+- Backing up and restoring. test/backup.py runs the commands on this page, also during loads and drops.
 - The largest sizes, and a shortage of memory while several researchers save at once, by the scripts in test/ and slow/.
