@@ -7,7 +7,7 @@ whole or refused for memory, and its connection has to go on working.
 from concurrent.futures import ThreadPoolExecutor
 from itertools import product
 
-from support.driver import RESEARCHERS, Client, start_server
+from support.driver import RESEARCHERS, Client, running_server
 
 FULL = "ERR full the server doesn't have the memory for that"
 THOUSANDS_OF_ROWS = [5, 50, 100, 150, 200, 250, 300]
@@ -62,8 +62,7 @@ def is_saved(client, make, name, thousands):
     return reply != FULL
 
 
-server = start_server(STET_MEMORY="200M")
-try:
+with running_server(STET_MEMORY="200M"):
     names = ["c", "c" * 100]
     clients = [Client(researcher) for researcher in RESEARCHERS]
     for client in clients:
@@ -81,5 +80,3 @@ try:
         assert all(saved) or len(crowd) * thousands > 50, "a size that fits was refused"
         for client, was_saved in zip(crowd, saved):
             client.expect("DROP made", "OK" if was_saved else "ERR missing there's nothing named made")
-finally:
-    server.kill()

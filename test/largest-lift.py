@@ -5,7 +5,7 @@ With --long-names, every name is as long as it may be.
 """
 import sys
 
-from support.driver import Client, start_server
+from support.driver import Client, running_server
 
 ROWS = 2_000_000
 PADDING = 100 if "--long-names" in sys.argv else 0
@@ -53,11 +53,8 @@ def run_many_chains(ann):
     ann.query("LIFT whole scattered 90", 1, f"{whole} 9 {9 * ROWS - 9} 0 {ROWS} split")
 
 
-server = start_server()
-try:
+with running_server():
     client = Client("ann")
     client.expect("LOAD whole old", "OK 1", f"{whole}\n".encode())
     run_one_chain(client)
     run_many_chains(client)
-finally:
-    server.kill()

@@ -5,7 +5,7 @@ With --long-names, every name is as long as it may be.
 """
 import sys
 
-from support.driver import Client, start_server
+from support.driver import Client, running_server
 
 ROWS = 2_000_000
 PADDING = 100 if "--long-names" in sys.argv else 0
@@ -22,8 +22,7 @@ def load(client, name, size):
     client.expect(f"LOAD {name} hg38", f"OK {size}", rows.encode())
 
 
-server = start_server()
-try:
+with running_server():
     ann = Client("ann")
     load(ann, "big", ROWS // 2)
     load(ann, "rep1", 2)
@@ -43,5 +42,3 @@ try:
     load(ann, "t", ROWS // 2_000)
     ann.expect("POOL many" + " t" * 2_000, f"OK {ROWS}")
     ann.query("SCAN many", ROWS, feature(ROWS // 2_000 - 1))
-finally:
-    server.kill()

@@ -5,7 +5,7 @@ With --long-names, every name is as long as it may be.
 """
 import sys
 
-from support.driver import Client, start_server
+from support.driver import Client, running_server
 
 ROWS = 2_000_000
 PADDING = 100 if "--long-names" in sys.argv else 0
@@ -64,16 +64,11 @@ def check_what_was_kept():
     bob.query("SCAN lab/lifted", ROWS, f"{NEW} {end - 10} {end - 7} {NAME} -")
 
 
-server = start_server()
-try:
+with running_server():
     run_every_command()
     run_many_chromosomes()
-    server.kill()
-    server.wait()
 
-    server = start_server()
+with running_server() as server:
     check_what_was_kept()
     server.terminate()
     assert server.wait(timeout=20) == 0, "the server didn't stop cleanly"
-finally:
-    server.kill()

@@ -1,6 +1,6 @@
 #!/usr/bin/env python3
 """Fills a small server's memory, and checks that it refuses more and keeps on answering."""
-from support.driver import Client, start_server
+from support.driver import Client, running_server
 
 FULL = "ERR full the server doesn't have the memory for that"
 
@@ -13,8 +13,7 @@ def long_named(count):
     return f"{'c' * 100} 0 5 {'p' * 100} +\n".encode() * count
 
 
-server = start_server(STET_MEMORY="200M")
-try:
+with running_server(STET_MEMORY="200M"):
     ann = Client("ann")
     ann.expect("LOAD huge hg38", FULL, stacked(2_000_000))
     ann.expect("LOAD wide hg38", FULL, long_named(250_000))
@@ -42,5 +41,3 @@ try:
         bob.expect("TRANSLATE one lift", f"OK {cursor}")
         bob.expect(f"FETCH {cursor} 1", "OK 1 more")
     ann.expect("LOAD crowded hg38", FULL, stacked(180_000))
-finally:
-    server.kill()

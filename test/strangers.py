@@ -3,7 +3,7 @@
 import socket
 import time
 
-from support.driver import PORT, Client, start_server
+from support.driver import PORT, Client, running_server
 
 MAX_FILES = 256
 
@@ -17,14 +17,10 @@ def connect_stranger(first_bytes):
 
 # Each stranger sends this much, and then waits.
 for first_bytes in [b"", b"AUTH ", b"\n"]:
-    server = start_server(max_files=MAX_FILES)
-    try:
+    with running_server(max_files=MAX_FILES):
         ann = Client("ann")
         strangers = [connect_stranger(first_bytes) for _ in range(MAX_FILES)]
         time.sleep(7)  # A new client's place is its own for 5 seconds.
         print(f"after strangers sent {first_bytes}", flush=True)
         Client("bob").expect("LIST", "OK 0")
         ann.expect("LIST", "OK 0")
-    finally:
-        server.kill()
-        server.wait()

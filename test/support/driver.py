@@ -4,6 +4,7 @@ import resource
 import socket
 import subprocess
 import time
+from contextlib import contextmanager
 
 PORT = int(os.environ["PORT"])
 RESEARCHERS = ["ann", "bob", "cy", "di", "ed", "flo"]
@@ -16,7 +17,10 @@ def token(researcher):
 TOKENS = ",".join(f"{name}:{token(name)}" for name in RESEARCHERS)
 
 
-def start_server(max_files=None, **settings):
+@contextmanager
+def running_server(max_files=None, **settings):
+    """Kills the server afterwards, and waits for it, since a large one is slow to free its port."""
+
     def limit_files():
         if max_files is not None:
             resource.setrlimit(resource.RLIMIT_NOFILE, (max_files, max_files))
@@ -27,8 +31,12 @@ def start_server(max_files=None, **settings):
         stdout=subprocess.PIPE,
         preexec_fn=limit_files,
     )
-    assert server.stdout.readline().startswith(b"listening"), "the server didn't start"
-    return server
+    try:
+        assert server.stdout.readline().startswith(b"listening"), "the server didn't start"
+        yield server
+    finally:
+        server.kill()
+        server.wait()
 
 
 class Client:
