@@ -7,9 +7,8 @@ whole or refused for memory, and its connection has to go on working.
 from concurrent.futures import ThreadPoolExecutor
 from itertools import product
 
-from support.driver import RESEARCHERS, Client, running_server
+from support.driver import FULL, RESEARCHERS, Client, running_server
 
-FULL = "ERR full the server doesn't have the memory for that"
 THOUSANDS_OF_ROWS = [5, 50, 100, 150, 200, 250, 300]
 
 

@@ -1,8 +1,6 @@
 #!/usr/bin/env python3
 """Fills a small server's memory, and checks that it refuses more and keeps on answering."""
-from support.driver import Client, running_server
-
-FULL = "ERR full the server doesn't have the memory for that"
+from support.driver import FULL, Client, running_server
 
 
 def stacked(count):

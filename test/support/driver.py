@@ -1,6 +1,7 @@
 """Starts the built server and talks to it. PROGRAM and PORT come from the environment."""
 import os
 import resource
+import shutil
 import socket
 import subprocess
 import time
@@ -8,6 +9,7 @@ from contextlib import contextmanager
 
 PORT = int(os.environ["PORT"])
 RESEARCHERS = ["ann", "bob", "cy", "di", "ed", "flo"]
+FULL = "ERR full the server doesn't have the memory for that"
 
 
 def token(researcher):
@@ -39,6 +41,21 @@ def running_server(max_files=None, **settings):
         server.wait()
 
 
+def fresh_server(**settings):
+    shutil.rmtree("data", ignore_errors=True)
+    return running_server(**settings)
+
+
+def spaced_blocks(count, chromosome="chr1"):
+    starts = range(0, 100 * count, 100)
+    return "".join(f"{chromosome} {at} {at + 90} {chromosome} {at} {at + 90} +\n" for at in starts).encode()
+
+
+def spaced_features(count, chromosome="chr1", name="peak"):
+    starts = range(0, 100 * count, 100)
+    return "".join(f"{chromosome} {at} {at + 50} {name} +\n" for at in starts).encode()
+
+
 class Client:
     def __init__(self, researcher):
         self.socket = socket.create_connection(("127.0.0.1", PORT), timeout=120)
@@ -63,6 +80,25 @@ class Client:
         print(f"{time.monotonic() - began:5.1f} s  {request[:80]}", flush=True)
         assert line == reply, f"{request} gave {line!r}"
         assert last_row is None or row == f"ROW {last_row}", f"{request} ended with {row!r}"
+
+    def is_saved(self, name, success):
+        """Reads the reply to a save, which has to be made whole or refused for memory."""
+        reply = self.receive()[1]
+        assert reply in (success, FULL), f"saving {name} gave {reply!r}"
+        assert (name in self.names()) == (reply == success), f"LIST disagrees with {reply!r}"
+        return reply == success
+
+    def begin_cursors(self, query, count):
+        """Stops early if the connection runs out of memory, and returns how many it began."""
+        for begun in range(count):
+            try:
+                self.send(query)
+                self.send(f"FETCH {self.receive()[1].removeprefix('OK ')} 1")
+                if self.receive()[1] != "OK 1 more":
+                    return begun
+            except ConnectionError:
+                return begun
+        return count
 
     def rows(self, request):
         """Returns all the rows of a reply, which has to end with OK."""
