@@ -1,4 +1,5 @@
 // Saves that take several batches, through the real server.
+import runtime
 import tasks
 import server/scenarios { kill, power_loss, set_disk_fault, start, stored_rows, wait, write_bytes }
 import ./main { load, result_of, send, sign_in, with_server }
@@ -85,6 +86,38 @@ test "a crash before, between or after the batches of a save leaves nothing behi
     expect stored_rows("drafts").is_empty() and stored_rows("pages").size == pages_before
     expect send("ann-2", request).last() == "OK {size}"
     way.expect_every_row("ann-2")
+  })
+}
+
+const full = "ERR full the server doesn't have the memory for that"
+
+test "memory that runs short before any batch of a save gets ERR full, and leaves nothing behind" {
+  with_server(() => {
+    way = each(Way.all)
+    request = way.prepare()
+    pages_before = stored_rows("pages").size
+
+    // With each change taking a second, the shortage can be timed to begin during any of them.
+    set_disk_fault(:slow(1s))
+    _ = write_bytes("ann", "{request}\n", 200ms)
+    wait(each(0s, 1s, 2s))
+    runtime.simulate_memory_shortage(true)
+    set_disk_fault(:ok)
+    expect send("ann", "") == [full]
+    expect not is_listed("ann")
+    expect stored_rows("drafts").is_empty() and stored_rows("pages").size == pages_before
+
+    runtime.simulate_memory_shortage(false)
+    expect send("ann", request).last() == "OK {size}"
+    way.expect_every_row("ann")
+  })
+}
+
+test "even an empty load gets ERR full if the store is short of memory" {
+  with_server(() => {
+    sign_in("ann")
+    runtime.simulate_memory_shortage(true)
+    expect send("ann", "LOAD t hg38\nEND") == [full]
   })
 }
 

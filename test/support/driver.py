@@ -5,7 +5,7 @@ import shutil
 import socket
 import subprocess
 import time
-from contextlib import contextmanager
+from contextlib import contextmanager, suppress
 
 PORT = int(os.environ["PORT"])
 RESEARCHERS = ["ann", "bob", "cy", "di", "ed", "flo"]
@@ -80,6 +80,14 @@ class Client:
         print(f"{time.monotonic() - began:5.1f} s  {request[:80]}", flush=True)
         assert line == reply, f"{request} gave {line!r}"
         assert last_row is None or row == f"ROW {last_row}", f"{request} ended with {row!r}"
+
+    def quit(self):
+        """The server may have reset the connection already."""
+        with suppress(ConnectionError):
+            self.send("QUIT")
+            self.replies.read()
+        self.replies.close()
+        self.socket.close()
 
     def is_saved(self, name, success):
         """Reads the reply to a save, which has to be made whole or refused for memory."""
