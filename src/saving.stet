@@ -1,8 +1,10 @@
 // Saves a dataset in several changes, so that a large one doesn't hold up other writers. Its pages
 // go into a draft that nobody can see, and the last change gives the draft its name.
+import error
 import server/slots
 import ./dataset { Dataset }
 import ./names { Name }
+import ./refusal { Refusal }
 import ./researcher { Researcher }
 import ./state { change }
 
@@ -21,6 +23,10 @@ pub fn save(owner: Researcher, name: Name, dataset: Dataset) {
     // If this fails too, the draft is discarded by the owner's next save, or at the next start.
     change(owner, (edit state, by) => state.discard_draft(by)) catch failure {
       Log.line("can't discard a draft: {failure}")
+    }
+
+    if e is error.Error(refused) and refused.cause is :no_memory and refused.had_no_effect() {
+      fail Refusal.full
     }
 
     fail e

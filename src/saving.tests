@@ -100,15 +100,21 @@ test "memory that runs short before any batch of a save gets ERR full, and leave
     // With each change taking a second, the shortage can be timed to begin during any of them.
     set_disk_fault(:slow(1s))
     _ = write_bytes("ann", "{request}\n", 200ms)
-    wait(each(0s, 1s, 2s))
+    batches_begun = each(0..=2)
+    wait(1s * batches_begun)
     runtime.simulate_memory_shortage(true)
     set_disk_fault(:ok)
-    expect send("ann", "") == [full]
-    expect not is_listed("ann")
-    expect stored_rows("drafts").is_empty() and stored_rows("pages").size == pages_before
-
+    var reply = send("ann", "")
     runtime.simulate_memory_shortage(false)
-    expect send("ann", request).last() == "OK {size}"
+
+    // Once both batches are in, giving the draft its name takes no more memory.
+    if batches_begun < 2 {
+      expect reply == [full] and not is_listed("ann")
+      expect stored_rows("drafts").is_empty() and stored_rows("pages").size == pages_before
+      reply = send("ann", request)
+    }
+
+    expect reply.last() == "OK {size}"
     way.expect_every_row("ann")
   })
 }
