@@ -2,7 +2,7 @@
 import cores
 import server/listener
 import ./alignment { Alignment }
-import ./cursor { Cursor }
+import ./cursor { Canceled, Cursor }
 import ./dataset { Dataset }
 import ./genomes { Pair, Pool, Translation }
 import ./names { Name, Reference }
@@ -14,7 +14,7 @@ import ./researcher { Researcher }
 import ./results { Results }
 import ./room { Room }
 import ./rows
-import ./saving
+import ./saving { Prepared }
 import ./state { change, database, Listing, State }
 import ./track { Track }
 import ./upload
@@ -74,15 +74,15 @@ fn Session.load<T: Copy + Owned>(
   read_rows: fn(edit listener.Connection, edit Room) -> List<T> fails Refusal | listener.EndReason,
   assemble: pure fn(List<T>) -> Dataset,
 ) -> Text {
-  size = saving.in_turn(@researcher, () => {
+  saving.in_turn(@researcher, () => {
     var room = Room(max_rows)
     uploaded = read_rows(edit connection, edit room)
     dataset = cores.compute(() => assemble(uploaded)) else fail listener.EndReason.aborted
-    saving.save(@researcher, name, dataset)
-    dataset.size()
+    saving.save(@researcher, () => Prepared {
+      draft: saving.write_draft(@researcher, name, dataset),
+      reply: "OK {dataset.size()}",
+    })
   }) else upload.refuse(edit connection, :busy)
-
-  "OK {size}"
 }
 
 fn Session.list(self, edit connection: listener.Connection) -> Text {
@@ -164,27 +164,29 @@ fn Session.save_result(self, id: CursorId, name: Name, selection: Selection) -> 
   cursor = @cursors.get(id) else fail Refusal.no_cursor
   if selection is :rejected and cursor.query is not :lift(_, _) { fail Refusal.not_a_lift }
   genome = cursor.query.result_genome(selection)
-  saving.in_turn(@researcher, () => {
+  saving.in_turn(@researcher, () => saving.save(@researcher, () => {
     var room = Room(max_rows)
     Results { features, tally, .. } = results.collect(cursor.query, selection, edit room)
-    track = cores.compute(() => Track(genome, features)) else fail listener.EndReason.aborted
-    saving.save(@researcher, name, :track(track))
+    track = cores.compute(() => Track(genome, features)) else fail Canceled {}
+    draft = saving.write_draft(@researcher, name, :track(track))
 
     size = track.features.size()
-    match cursor.query {
+    reply = match cursor.query {
       :scan(_) | :overlap(_) | :subtract(_) | :upstream(_) => "OK {size}"
       :translate(_) =>
         "OK {size} mapped={tally.mapped} ambiguous={tally.ambiguous} lost={tally.lost}"
       :lift(_, _) => "OK {size} lifted={tally.lifted} rejected={tally.rejected}"
     }
-  }) else fail Refusal.busy
+
+    Prepared { draft, reply }
+  })) else fail Refusal.busy
 }
 
 // ## Pooling
 
 fn Session.save_pool(self, name: Name, listed: [Reference]) -> Text {
   // What's saved is the track that was made of the listed ones.
-  claim before saving.save(_, _, saved) {
+  claim before saving.write_draft(_, _, saved) {
     any Session.look_up_pool(_, _, names) returned sources {
       names == listed and any pool.combine(combined, _) returned track {
         identical(combined, sources) and identical(saved, :track(track))
@@ -192,13 +194,13 @@ fn Session.save_pool(self, name: Name, listed: [Reference]) -> Text {
     }
   }
 
-  saving.in_turn(@researcher, () => {
+  saving.in_turn(@researcher, () => saving.save(@researcher, () => {
     sources = @look_up_pool(database.state(), listed)
     var room = Room(max_rows)
     track = pool.combine(sources, edit room)
-    saving.save(@researcher, name, :track(track))
-    "OK {track.features.size()}"
-  }) else fail Refusal.busy
+    draft = saving.write_draft(@researcher, name, :track(track))
+    Prepared { draft, reply: "OK {track.features.size()}" }
+  })) else fail Refusal.busy
 }
 
 // The tracks are all read at one moment, and aren't affected by later changes.
