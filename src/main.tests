@@ -129,6 +129,18 @@ test "a load that's refused saves nothing, and none of its rows is run as a comm
   })
 }
 
+test "a bad row's line is counted through a long load, and the connection goes on" {
+  with_server(() => {
+    sign_in("ann")
+    filler = each("chr1 0 5", "", "#".repeat(4_096))
+    count = if filler.size > 100 { 20 } else { 10_000 }
+    rows = List.filled(count, filler) + ["chr1 9 9"] + List.filled(count, filler)
+    expect send_rows("ann", "LOAD t hg38", rows.map(row => row[..]))
+      == ["ERR row line {count + 1}: the end has to be after the start"]
+    expect send("ann", "LIST") == ["OK 0"]
+  })
+}
+
 test "a row with an empty column is refused, and its other columns aren't moved up" {
   with_server(() => {
     sign_in("ann")

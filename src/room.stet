@@ -1,5 +1,5 @@
-// Decides whether a dataset that's being made may grow. Memory is checked early, so that the client
-// gets a reply. If it really ran out, the connection would just be reset.
+// Decides whether a dataset that's being made may grow. Memory is checked early, since if it really
+// ran out, other connections' FETCHes could be stopped too.
 import runtime
 import server/config
 import ./refusal { Refusal }
@@ -50,6 +50,3 @@ pub fn Room.add_row(edit self, text_size: Size) {
   @bytes += bytes_per_row + copies_of_text * text_size
   while @shares.size * bytes_per_share < @bytes { @shares.push(take_share()) }
 }
-
-// Lets others have the memory, once the rows have been thrown away.
-pub fn Room.give_up(edit self) { self = Room(@max_rows) }

@@ -1,4 +1,4 @@
-test "rooms add up, and each holds its memory until it's given up or dropped" {
+test "rooms add up, and each holds its memory until it's dropped" {
   var first = Room(10_000)
   for _ in 0..5_000 { first.add_row(200) }
   held = Shares.count()
@@ -11,6 +11,6 @@ test "rooms add up, and each holds its memory until it's given up or dropped" {
   }
 
   expect Shares.count() == held
-  first.give_up()
+  _ = take first
   expect Shares.count() == 0
 }

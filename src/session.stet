@@ -1,9 +1,7 @@
 // Carries out the commands of a researcher who has signed in.
 import cores
 import server/listener
-import ./alignment { Alignment }
 import ./cursor { Canceled, Cursor }
-import ./dataset { Dataset }
 import ./genomes { Pair, Pool, Translation }
 import ./names { Name, Reference }
 import ./pool
@@ -17,7 +15,7 @@ import ./rows
 import ./saving { Prepared }
 import ./state { change, database, Listing, State }
 import ./track { Track }
-import ./upload
+import ./upload { Format }
 
 // The most features in one track, or blocks in one alignment.
 const max_rows = 2_000_000
@@ -36,15 +34,9 @@ pub fn Session.new(researcher: Researcher) -> Session { Session { researcher } }
 // Sends the reply's rows, if it has any, and returns its last line.
 pub fn Session.run(edit self, edit connection: listener.Connection, command: Command) -> Text {
   match command {
-    :load(name, genome) => @load(edit connection, name, upload.read_features, features => {
-      Dataset.track(Track(genome, features))
-    })
-    :align(name, from, to) => @load(edit connection, name, upload.read_blocks, blocks => {
-      Dataset.alignment(Alignment(from, to, blocks))
-    })
-    :chain(name, from, to) => @load(edit connection, name, upload.read_chains, blocks => {
-      Dataset.alignment(Alignment(from, to, blocks))
-    })
+    :load(name, genome) => @load(edit connection, name, :features(genome))
+    :align(name, from, to) => @load(edit connection, name, :blocks(from, to))
+    :chain(name, from, to) => @load(edit connection, name, :chains(from, to))
     :list => @list(edit connection)
     :drop(name) => {
       change(@researcher, (edit state, by) => state.drop_dataset(by, name))
@@ -66,22 +58,10 @@ pub fn Session.run(edit self, edit connection: listener.Connection, command: Com
   }
 }
 
-// Reads the rows that follow a request, and saves the dataset that `assemble` makes of them.
-fn Session.load<T: Copy + Owned>(
-  self,
-  edit connection: listener.Connection,
-  name: Name,
-  read_rows: fn(edit listener.Connection, edit Room) -> List<T> fails Refusal | listener.EndReason,
-  assemble: pure fn(List<T>) -> Dataset,
-) -> Text {
+// Reads the rows that follow a request, and saves the dataset that they make.
+fn Session.load(self, edit connection: listener.Connection, name: Name, format: Format) -> Text {
   saving.in_turn(@researcher, () => {
-    var room = Room(max_rows)
-    uploaded = read_rows(edit connection, edit room)
-    dataset = cores.compute(() => assemble(uploaded)) else fail listener.EndReason.aborted
-    saving.save(@researcher, () => Prepared {
-      draft: saving.write_draft(@researcher, name, dataset),
-      reply: "OK {dataset.size()}",
-    })
+    upload.save(edit connection, @researcher, name, format, max_rows)
   }) else upload.refuse(edit connection, :busy)
 }
 
