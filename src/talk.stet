@@ -31,6 +31,11 @@ pub fn handle_connection(edit connection: listener.Connection, tokens: config.To
 
   connection.send("OK\n")
   connection.idle_timeout = idle_timeout
+
+  // When memory is short, the runtime ends waiting work that it takes to be safe to repeat. That
+  // would lose this connection's cursors, and any load that it's in the middle of.
+  tasks.mark_side_effect()
+
   var session = Session(signed_in)
   while answer_request(edit connection, edit session) is :stay_open {}
 }
