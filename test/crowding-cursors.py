@@ -15,8 +15,9 @@ ROWS = 130_000
 # A cursor that has begun holds a chart of its alignment, at about 150 bytes for each block.
 BLOCKS = {"large": 100_000, "medium": 10_000, "small": 1_000}
 
-# How many cursors of each size Bob begins. The last leaves no room for any more.
-CROWDS = [{"large": 4}, {"large": 20, "medium": 20, "small": 100}]
+# How many cursors of each size Bob begins. FILL leaves no room for any more.
+FILL = {"large": 20, "medium": 20, "small": 300}
+CROWDS = [{"large": 4}, FILL]
 
 header = f"chain 0 chr1 {2 * ROWS} + 0 {2 * ROWS - 1} chr1 {ROWS} + 0 {ROWS}\n".encode()
 chain = header + b"1 1 0\n" * (ROWS - 1) + b"1\n"
@@ -30,6 +31,7 @@ REQUESTS = [
     (None, b"ALIGN made old new\n" + spaced_blocks(ROWS) + b"END\n", f"OK {ROWS}"),
     (None, b"CHAIN made old new\n" + chain + b"END\n", f"OK {ROWS}"),
     (None, b"POOL made" + b" lab/part" * (ROWS // 1_000) + b"\n", f"OK {ROWS}"),
+    (None, b"POOL made" + b" t" * 2_000 + b"\n", f"OK {ROWS}"),
     ("OVERLAP lab/part lab/stack", b"SAVE 2 made\n", f"OK {ROWS}"),
     ("LIFT lab/one lab/large 50", b"SAVE 2 made\n", "OK 1 lifted=1 rejected=0"),
     (
@@ -52,6 +54,7 @@ def share_data():
     for command, name, genomes, rows in datasets:
         cy.expect(f"{command} {name} {genomes}", f"OK {len(rows.splitlines())}", rows)
         cy.expect(f"COMMIT {name} lab/{name}", "OK")
+    Client("ann").expect("LOAD t old", f"OK {ROWS // 2_000}", spaced_features(ROWS // 2_000))
 
 
 def begin_crowd(crowd):
@@ -65,9 +68,10 @@ def begin_crowd(crowd):
     return clients
 
 
-def is_saved_in_a_crowd(query, request, success, crowd, sent_before):
+def is_saved_in_a_crowd(query, request, success, own, crowd, sent_before):
+    """`own` is the size of Ann's cursor."""
     ann = Client("ann")
-    assert ann.begin_cursors("TRANSLATE lab/one lab/large", 1), "the memory wasn't given back"
+    assert ann.begin_cursors(f"TRANSLATE lab/one lab/{own}", 1), "the memory wasn't given back"
     if query:
         ann.expect(query, "OK 2")
 
@@ -94,9 +98,10 @@ with running_server(STET_MEMORY="200M"):
         # Bob comes before the request, in the middle, just before its end, or as it's carried out.
         size = len(request)
         moments = [0, size // 2, size - 1, size] if request.endswith(b"END\n") else [0, size]
-        for crowd, sent_before in product(CROWDS, moments):
-            print(f"{query or request[:20]}, with {crowd} after {sent_before} bytes", flush=True)
+        cases = [*product(["large"], CROWDS, moments), ("medium", FILL, 0)]
+        for own, crowd, sent_before in cases:
+            print(f"{query or request[:20]}, {own} cursor, {crowd} after {sent_before} bytes", flush=True)
             with redirect_stdout(None):
-                is_saved_in_a_crowd(query, request, success, crowd, sent_before)
+                is_saved_in_a_crowd(query, request, success, own, crowd, sent_before)
 
-        assert is_saved_in_a_crowd(query, request, success, {}, 0), "a size that fits was refused"
+        assert is_saved_in_a_crowd(query, request, success, "large", {}, 0), "it fits, but was refused"
