@@ -29,7 +29,7 @@ pub type Command =
   | fetch(CursorId, count: RowCount?)
   | save(CursorId, name: Name, Selection)
   | close(CursorId)
-  | pool(name: Name, tracks: List<Reference>)
+  | pool(name: Name, tracks: Frozen<List<Reference>>)
   | quit
 
 table Verb  | word: Str   | arguments: Str              | has_rows: Bool {
@@ -92,7 +92,7 @@ pub fn parse(line: Str) -> Command {
     (:save, [cursor, name, "rejected"]) => :save(parse_cursor(cursor), parse_name(name), :rejected)
     (:close, [cursor]) => :close(parse_cursor(cursor))
     (:pool, [name, _, _, ..]) =>
-      :pool(parse_name(name), words[2..].map(track => parse_reference(track)))
+      :pool(parse_name(name), Frozen.of(words[2..].map(track => parse_reference(track))))
     (:quit, []) => :quit
     else => fail Refusal.usage("{verb.word} {verb.arguments}".trim_end())
   }

@@ -53,7 +53,7 @@ pub fn Session.run(edit self, edit connection: listener.Connection, command: Com
       _ = @cursors.swap_remove(id) else fail Refusal.no_cursor
       "OK"
     }
-    :pool(name, tracks) => @save_pool(name, tracks)
+    :pool(name, tracks) => @save_pool(name, tracks.value)
     :quit => "OK"
   }
 }

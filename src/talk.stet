@@ -4,6 +4,7 @@ import net
 import tasks
 import server/config
 import server/listener
+import ./apart
 import ./cursor
 import ./protocol { Command }
 import ./refusal { Refusal }
@@ -14,6 +15,8 @@ import ./upload { max_line_size }
 // A client gets this long to sign in, and then much longer to think between requests.
 const sign_in_timeout = 30s
 const idle_timeout = 1h
+
+const short_line_size = 256
 
 pub const options: listener.Options = listener.Options {
   idle_timeout: sign_in_timeout,
@@ -79,10 +82,16 @@ fn answer_request(edit connection: listener.Connection, edit session: Session) -
 fn read_command(edit connection: listener.Connection) -> Command {
   var line = read_request_line(edit connection)
   while line.is_blank() { line = read_request_line(edit connection) }
-  protocol.parse(line) catch refusal {
+  parse(line) catch Refusal(refusal) {
     if protocol.has_rows(line) { upload.refuse(edit connection, refusal) }
     fail refusal
   }
+}
+
+// A POOL can list 2,000 names, which may be more than the connection has the memory for.
+fn parse(line: Str) -> Command {
+  if line.size <= short_line_size { return protocol.parse(line) }
+  apart.run(() => protocol.parse(line)) catch apart.OutOfMemory(_) { fail Refusal.full }
 }
 
 fn read_request_line(edit connection: listener.Connection) -> Text {
