@@ -3,7 +3,6 @@
 ## Open questions
 SPEC.md is a short brief, so these were decided here.
 
-- **May POOL take tracks on different genome versions?** No, though its ticket puts every row "under the first track's genome version". That would pass off hg19 positions as hg38, to be compared without translation, against rule 1. So it gets `ERR genome` if any feature is on another version than the first track, even if that track is empty. An empty track later in the list may be on any version, since it has nothing to mislabel.
 - **Who is a researcher?** Whoever holds a token that the operator gave the server. A private track belongs to that researcher and not to a connection, so it's saved, and outlives a restart.
 - **Does a feature that overlaps a gene count as upstream of it?** No. It has to lie wholly before the gene's first position. One that touches the gene is upstream, at distance 0.
 - **What is ambiguous?** A position that the alignment sends to more than one place, or in both directions. Blocks that agree don't make it so. Two positions that are sent to the same place are both mapped.
@@ -26,6 +25,7 @@ SPEC.md is a short brief, so these were decided here.
 13. Pooling leaves the listed tracks as they were, and dropping one of them afterwards leaves the pooled track as it was.
 14. A tab-separated feature is loaded with each column in its own place, or the whole load is refused.
 15. A backup made as README.md says has everything that was confirmed, and not dropped, before it began.
+16. A LOAD, ALIGN, CHAIN, SAVE or POOL that's short of memory gets `ERR full` and saves nothing, and my connection and cursors go on working.
 
 ## Other rules
 - A track's, an alignment's or a genome's name is 1 to 64 letters, digits, dots, dashes and underscores. A chromosome's or a feature's is 1 to 100 printable ASCII characters. All are compared exactly, so `chr1` isn't `1`, and `hg38` isn't `GRCh38`.
@@ -43,6 +43,7 @@ SPEC.md is a short brief, so these were decided here.
 - A cursor belongs to its connection, and keeps reading what it was opened on, even if that's dropped. It stays open after its last row, so that it can still be saved.
 - SAVE makes a feature of each row without merging them, so a feature that's upstream of two genes is saved twice. A result that's too large is refused whole.
 - SAVE has no time limit, and goes on after its client has left. Long features and a fragmented alignment can keep it going for hours, and its researcher's other loads and saves get `ERR busy` until it ends or the server is restarted.
+- POOL's first track sets the version even if it's empty. A later empty track may be on any version, since it has nothing to mislabel.
 - POOL reads all its tracks at one moment, when its turn comes. Dropping one after that makes no difference to it.
 - A departed researcher's data stays under their name, and nobody else can drop what they shared.
 - A commit takes one of its author's 1,000 names, but its rows aren't counted a second time.
@@ -50,4 +51,4 @@ SPEC.md is a short brief, so these were decided here.
 - Blank lines between requests are skipped, but one before `AUTH` is a failed sign-in.
 - The connection is closed after a failed sign-in, an unknown command or a line of over 4,096 bytes. It's also closed after 30 seconds of silence before signing in, an hour of it between requests or a minute within one, and if one request takes 15 minutes to arrive. It's reset if the client reads nothing of a long reply for a minute.
 - Cursors have no quota of memory. One keeps a dropped track in memory, outside the quota of rows, so a researcher can leave everyone with `ERR full` until they disconnect.
-- A connection whose cursors take over 2 GiB, or more memory than the server has left, is reset without a reply.
+- A request of over 256 bytes can get `ERR full` before it's looked at.

@@ -179,10 +179,16 @@ A request that gets `ERR` changes nothing, except that after `ERR unsure`, or no
 ## Limits
 A track or an alignment has up to 2,000,000 rows, and a researcher may keep 1,000 names and 20,000,000 rows. A connection may have 32 cursors. A fetched result can be of any size. Tracks are held in memory as well as on disk, at about 150 MB for a million features, or twice that with the longest names. A load, a save or a pool gets `ERR full` unless about six times as much is free, beside what cursors and other saves take. The largest takes about 5 seconds to load and 1 or 2 to query. Pooling takes about as long as saving a `SCAN` of as many features, or twice that if hundreds of tracks are listed. If its rows are all on one chromosome, a query can hold up other clients for most of a second. `LIFT` does that again for each feature that spans millions of blocks.
 
+The server's memory limit is `STET_MEMORY`, as in `STET_MEMORY=8G`, or else all that the machine or its container has. A `LOAD`, `ALIGN`, `CHAIN`, `SAVE` or `POOL` that runs short of it, at any point, gets `ERR full` and saves nothing, and its connection and cursors go on working. A `SAVE` also needs room for an index of its own, like the one below, however small its result is.
+
+**A `FETCH` that runs out of memory resets its own connection,** with no reply, and that connection's cursors are lost. From its first `FETCH` until its last row, a cursor holds an index of the other track or the alignment on one chromosome. For 2,000,000 blocks that's about 250 MB, or twice that with the longest names. The reset comes in either of two cases, so `CLOSE` the cursors that you won't finish:
+- The connection's cursors would take over 2 GiB, as the eighth on 2,000,000 blocks does. Loads, saves and pools don't count toward that.
+- The server is nearly out of memory, whoever is using it. That's at about seven eighths of its limit, and can be sooner when several connections hold large cursors. A connection whose cursors have taken the very last of it may instead be reset just after the reply, or by a long `LIST`.
+
 If a file in the data folder is cut short, as by an interrupted copy, the server takes that for a crash. It starts without the latest saves, and only its log says so.
 
 ## What's proved
-The proofs say what's in an answer, and not that a request gets one. That a valid request is accepted, and that a shortage of memory gets `ERR full`, are only tested. REVIEWS.md has two cases where a save resets its connection instead.
+The proofs say what's in an answer, and not that a request gets one. That a valid request is accepted, and that a shortage of memory gets `ERR full`, are only tested.
 
 **Queries.** A cursor gives every row of its result once, and no others. That `FETCH` sends each of those rows, wherever it stops, and rightly says `more` or `done`, is only tested. src/answers.stet has the exact rules.
 - A track is put in order of chromosome, start and end when it's made, and ties stay in the order that they were given.
@@ -226,4 +232,4 @@ A change is refused if it gives a track or an alignment its name with more or fe
 - Checking a token, that a cursor belongs to its connection, and the sizes of the quotas.
 - That a save is whole or absent, is kept once it's confirmed, and leaves nothing behind if it fails. A large `LOAD`, `ALIGN`, `CHAIN`, `SAVE` and `POOL` each lose power before, between and after their batches, and get a sample of simulated crashes and disk faults.
 - Backing up and restoring. test/backup.py runs the commands on this page, also during loads and drops.
-- The largest sizes, and a shortage of memory while several researchers save at once, by the scripts in test/ and slow/.
+- The largest sizes, and a shortage of memory while several researchers save at once or a colleague's cursors take it, by the scripts in test/ and slow/.
