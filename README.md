@@ -114,7 +114,7 @@ These commands stop the server, wait until it has ended, copy its data and start
     while kill -0 "$(cat server.pid)" 2> /dev/null; do sleep 1; done
     BACKUP=backup-$(date +%Y%m%d-%H%M%S)
     ! (: < /dev/tcp/127.0.0.1/7700) 2> /dev/null &&
-      cp -a data "$BACKUP.partial" && sync && mv -T "$BACKUP.partial" "$BACKUP" &&
+      cp -aH data "$BACKUP.partial" && sync && mv -T "$BACKUP.partial" "$BACKUP" &&
       echo "saved $BACKUP"
     tmp/main --listen 127.0.0.1:7700 --data data & echo $! > server.pid
 
@@ -130,7 +130,7 @@ Set `BACKUP` to the name of the backup's folder, and run these in the same way. 
     kill "$(cat server.pid)"
     while kill -0 "$(cat server.pid)" 2> /dev/null; do sleep 1; done
     ! (: < /dev/tcp/127.0.0.1/7700) 2> /dev/null &&
-      rm -rf data.partial && cp -a "$BACKUP" data.partial && sync &&
+      rm -rf data.partial && cp -aH "$BACKUP" data.partial && sync &&
       mkdir -p data && mv -T data "replaced-$(date +%Y%m%d-%H%M%S)" && mv -T data.partial data &&
       sync && echo "restored $BACKUP"
     tmp/main --listen 127.0.0.1:7700 --data data & echo $! > server.pid
